@@ -1,0 +1,49 @@
+// The contract: what an event pays, and which windows may be claimed.
+
+pub type Cents = Int where it >= 0
+
+// A timestamp is in the years 0 to 9999, so no window is longer than 10,000 years.
+pub type Hours = Int where 1 <= it <= 87_658_200
+pub type ShockTime = Moment where -62_167_219_200_000_000 <= it.micros() < 253_402_300_800_000_000
+
+pub data Terms { hours: Hours, deductible: Cents, ceiling: Cents }
+
+// `line` is the shock's line in the input, which tells two like shocks apart.
+pub data Shock { line: Size, time: ShockTime, loss: Cents }
+
+// A window includes its start, and not its end.
+pub data Window { start: Moment, end: Moment }
+
+pub fn Window.covers(self, moment: Moment) -> Bool { @start <= moment < @end }
+
+pub fn Terms.length(self) -> Duration { @hours * 1h }
+
+pub fn Terms.full_window(self, start: Moment) -> Window { Window { start, end: start + @length() } }
+
+// Returns what the reinsurer pays for one event with this loss.
+pub fn Terms.recovery(self, loss: Cents) -> Cents {
+  // **Payment.** An event recovers its loss above the deductible, up to the ceiling.
+  claim result == payment(self, loss)
+
+  // Nobody recovers more than they lost, or more than the ceiling.
+  claim result <= loss and result <= @ceiling
+
+  if loss <= @deductible { 0 } else { min(loss - @deductible, @ceiling) }
+}
+
+pub spec fn payment(terms: Terms, loss: Int) -> Int {
+  min(max(loss - terms.deductible, 0), terms.ceiling)
+}
+
+test "an event pays the loss above the deductible, up to the ceiling" {
+  terms = Terms { hours: 72, deductible: 10, ceiling: 50 }
+  losses: List<Cents> = [0, 10, 11, 59, 60, 61, Int.max_value()]
+  expect losses.map(loss => terms.recovery(loss)) == [0, 0, 1, 49, 50, 50, 50]
+}
+
+test "a window includes its start and not its end" {
+  start = Moment.epoch()
+  window = Terms { hours: 72, deductible: 0, ceiling: 0 }.full_window(start)
+  expect window.covers(start) and window.covers(start + 72h - 1us)
+  expect not window.covers(start - 1us) and not window.covers(start + 72h)
+}
