@@ -1,0 +1,23 @@
+// One region's shocks in order of time, with running totals that give any window's loss quickly.
+import ./contract { Cents, Shock, Window }
+
+// `totals[n]` is the loss of the first n shocks.
+pub type Timeline { pub readonly shocks: List<Shock>, totals: List<Cents> }
+
+// The losses have to add up to an amount that fits in Cents.
+pub fn Timeline.new(unsorted: [Shock]) -> Timeline {
+  shocks = unsorted.sorted_by(shock => shock.time)
+  var totals: List<Cents> = [0]
+  for at, shock in shocks { totals.push(totals[at] + shock.loss) }
+  Timeline { shocks, totals }
+}
+
+pub fn Timeline.count_before(self, moment: Moment) -> Size {
+  @shocks.partition_point(shock => shock.time < moment)
+}
+
+pub fn Timeline.loss_in(self, window: Window) -> Cents {
+  require window.start <= window.end
+
+  @totals[@count_before(window.end)] - @totals[@count_before(window.start)]
+}

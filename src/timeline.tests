@@ -1,0 +1,16 @@
+import ./samples { Hour, SmallLoss, hours, shocks_of, widened }
+
+test "shocks are put in order of time, and ties keep their order" {
+  timeline = Timeline(shocks_of([(5, 1), (0, 2), (5, 3), (-1, 4)]))
+  expect timeline.shocks.map(shock => shock.line) == [4, 2, 1, 3]
+}
+
+test "a window's loss is that of the shocks in it" (
+  rows: List<(Hour, SmallLoss)>,
+  start: Hour,
+  length: Hour,
+) {
+  end = start + length
+  expected = rows.filter(row => start <= row.0 < end).sum(row => Int(row.1))
+  expect Timeline(shocks_of(widened(rows))).loss_in(hours(start, end)) == expected
+}
