@@ -16,6 +16,10 @@ pub fn Timeline.count_before(self, moment: Moment) -> Size {
   @shocks.partition_point(shock => shock.time < moment)
 }
 
+pub fn Timeline.has_shock_at(self, moment: Moment) -> Bool {
+  @shocks.get(@count_before(moment)) is some(shock) and shock.time == moment
+}
+
 pub fn Timeline.loss_in(self, window: Window) -> Cents {
   require window.start <= window.end
 

@@ -1,0 +1,73 @@
+// Chooses one region's windows.
+import ./contract { Cents, Terms, Window }
+import ./timeline { Timeline }
+
+// The simple way: open a window at the first shock, and then at each shock that isn't yet covered.
+pub fn simple_windows(timeline: Timeline, terms: Terms) -> List<Window> {
+  var windows = List<Window>()
+  for shock in timeline.shocks {
+    if windows.last() is some(last) and shock.time < last.end { continue }
+    windows.push(terms.full_window(shock.time))
+  }
+
+  windows
+}
+
+// A window that's worth opening. `total` is what it recovers, with the best windows after it.
+data Plan { window: Window, total: Cents }
+
+// Plans are kept latest first, and an earlier plan never has a smaller total. So of the plans that
+// open at `moment` or later, which this counts, the last is the best.
+fn count_from(plans: [Plan], moment: Moment) -> Size {
+  plans.partition_point(plan => plan.window.start >= moment)
+}
+
+fn best_from(plans: [Plan], moment: Moment) -> Plan? { plans.get(count_from(plans, moment) - 1) }
+
+fn most_from(plans: [Plan], moment: Moment) -> Cents { best_from(plans, moment)?.total else 0 }
+
+fn plan_with(window: Window, plans: [Plan], timeline: Timeline, terms: Terms) -> Plan {
+  Plan { window, total: terms.recovery(timeline.loss_in(window)) + most_from(plans, window.end) }
+}
+
+// Returns the latest start before `start` that's worth trying. A window loses nothing by sliding
+// later until it opens at a shock or closes where a plan opens, so only those starts are tried.
+fn previous_start(start: Moment, plans: [Plan], timeline: Timeline, terms: Terms) -> Moment? {
+  shock = try timeline.shocks.get(timeline.count_before(start) - 1)
+  plan = plans.get(count_from(plans, start + terms.length())) else return shock.time
+  max(shock.time, plan.window.start - terms.length())
+}
+
+// Says whether a plan should be preferred to the later ones. An earlier window wins a tie, so that
+// a main shock isn't left outside in favor of its aftershock. But it has to pay, and to open at a
+// shock: otherwise every plan would have an equal one a window earlier, back to the first shock.
+fn is_worth_keeping(plan: Plan, plans: [Plan], timeline: Timeline) -> Bool {
+  most = most_from(plans, plan.window.start)
+  if plan.total != most { return plan.total > most }
+  plan.total > most_from(plans, plan.window.end) and timeline.has_shock_at(plan.window.start)
+}
+
+// Works backward from the last shock to the first, so that each start can build on the later ones.
+fn find_plans(timeline: Timeline, terms: Terms) -> List<Plan> {
+  var plans = List<Plan>()
+  var next: Moment? = timeline.shocks.last()?.time
+  while next is some(start) {
+    plan = plan_with(terms.full_window(start), plans, timeline, terms)
+    if is_worth_keeping(plan, plans, timeline) { plans.push(plan) }
+    next = previous_start(start, plans, timeline, terms)
+  }
+
+  plans
+}
+
+// Returns the windows that recover the most, in order of time. Each of them pays something.
+pub fn best_windows(timeline: Timeline, terms: Terms) -> List<Window> {
+  plans = find_plans(timeline, terms)
+  var windows = List<Window>(), next = plans.last()
+  while next is some(plan) {
+    windows.push(plan.window)
+    next = best_from(plans, plan.window.end)
+  }
+
+  windows
+}
