@@ -9,7 +9,7 @@ pub type ShockTime = Moment where -62_167_219_200_000_000 <= it.micros() < 253_4
 pub data Terms { hours: Hours, deductible: Cents, ceiling: Cents }
 
 // `line` is the shock's line in the input, which tells two like shocks apart.
-pub data Shock { line: Size, time: ShockTime, loss: Cents }
+pub data Shock { line: Size, time: ShockTime, region: Text, loss: Cents }
 
 // A window includes its start, and not its end.
 pub data Window { start: Moment, end: Moment }

@@ -14,6 +14,7 @@ pub fn shocks_of(rows: [(Int, Int)]) -> List<Shock> {
   List.filled_by(rows.size, at => Shock {
     line: at + 1,
     time: at_hour(rows[at].0),
+    region: "North",
     loss: rows[at].1,
   })
 }
