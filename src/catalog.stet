@@ -1,0 +1,61 @@
+// Reads shocks from CSV that has the columns time, region and loss.
+import csv
+import time
+import unicode
+import ./contract { Cents, Shock, ShockTime, Terms }
+import ./money
+
+pub table Problem | message: Str {
+  missing_column  | "the header needs the columns time, region and loss, with commas between them"
+  bad_time        | "the time needs seconds and a zone, as in 2011-02-22T12:51:42+13:00"
+  too_late        | "a window that opened at this time would close after the year 9999"
+  blank_region    | "the region is blank"
+  bad_loss        | "the loss has to be 0 or more in whole cents, with no commas, as in 1250.50"
+  too_much_loss   | "the losses add up to more than 92,233,720,368,547,758.07"
+}
+
+pub data BadLine { line: Size, problem: Problem }
+
+BadLine is Shown {
+  fn text(self) -> Text { "line {@line}: {@problem.message}" }
+}
+
+fn cell(reader: csv.Reader, column: Str) -> Str {
+  unicode.trim(reader.get(column) else panic("the header was checked"))
+}
+
+fn read_shock(reader: csv.Reader, terms: Terms) -> Shock {
+  line = reader.line
+  moment = time.parse(cell(reader, "time")) else fail BadLine { line, problem: :bad_time }
+
+  // Such a window's end couldn't be printed.
+  if ShockTime.of(moment + terms.length()) is none { fail BadLine { line, problem: :too_late } }
+
+  region = cell(reader, "region")
+  if region.is_empty() { fail BadLine { line, problem: :blank_region } }
+
+  loss = money.parse(cell(reader, "loss")) else fail BadLine { line, problem: :bad_loss }
+  Shock { line, time: moment, region, loss }
+}
+
+// Returns a shock for each row. Their losses add up to an amount that fits in Cents.
+pub fn read(text: Str, terms: Terms) -> List<Shock> {
+  var reader = csv.named_reader(text, ',')
+  reader.rename_columns(name => name.trim().lower_ascii())
+  if not ["time", "region", "loss"].all(column => reader.names.has(column)) {
+    fail BadLine { line: reader.line, problem: :missing_column }
+  }
+
+  var shocks = List<Shock>(), total: Cents = 0, spellings = Map<Text, Text>()
+  while reader.next() {
+    var shock = read_shock(reader, terms)
+    total = total.checked_add(shock.loss)
+      else fail BadLine { line: shock.line, problem: :too_much_loss }
+
+    // A region that was split by a stray capital would get two deductibles and two ceilings.
+    shock.region = spellings.get_or_insert(unicode.name_key(shock.region), shock.region)
+    shocks.push(shock)
+  }
+
+  shocks
+}

@@ -1,0 +1,51 @@
+import ./samples { at_hour }
+
+const usual = Terms { hours: 72, deductible: 10, ceiling: 50 }
+
+fn read_rows(rows: Str) -> List<Shock> { read("time,region,loss\n{rows}", usual) }
+
+test "columns are found by name, and others are ignored" {
+  text = "\u{feff}Loss,magnitude, REGION ,time\r\n 12.5 ,6.3,\"Bay, North\",1970-01-01T15:00:00+13:00\r\n"
+  expect read(text, usual)
+    == [Shock { line: 2, time: at_hour(2), region: "Bay, North", loss: 1250 }]
+}
+
+test "a region keeps its first spelling" {
+  rows = ["Ōtaki", " ōTAKI ", "O\u{304}taki", "Otaki"].map(name => "2020-01-01T00:00:00Z,{name},1")
+  expect read_rows(rows.join("\n")).map(shock => shock.region)
+    == ["Ōtaki", "Ōtaki", "Ōtaki", "Otaki"]
+}
+
+test "a header alone has no shocks, and a missing column is refused" {
+  expect read_rows("") == []
+  expect read(each("", "time,region\n", "time;region;loss\n"), usual) fails BadLine {
+    line: 1,
+    problem: :missing_column,
+  }
+}
+
+test "a bad row is refused with its line" {
+  expect read_rows("2020-01-01T00:00:00,A,1") fails BadLine { line: 2, problem: :bad_time }
+  expect read_rows("2021-02-29T00:00:00Z,A,1") fails BadLine { line: 2, problem: :bad_time }
+  expect read_rows("\n2020-01-01T00:00:00Z, ,1") fails BadLine { line: 3, problem: :blank_region }
+  expect read_rows("2020-01-01T00:00:00Z,A,") fails BadLine { line: 2, problem: :bad_loss }
+  expect read_rows("2020-01-01T00:00:00Z,A,-1") fails BadLine { line: 2, problem: :bad_loss }
+  expect read_rows("2020-01-01T00:00:00Z,A,1,000") fails csv.ParseError {
+    line: 2,
+    kind: :wrong_cell_count,
+  }
+}
+
+test "every window has to close by the end of the year 9999" {
+  expect read_rows("0000-01-01T00:00:00Z,A,1\n9999-12-28T23:59:59.999999Z,A,1").size == 2
+  expect read_rows("9999-12-29T00:00:00Z,A,1") fails BadLine { line: 2, problem: :too_late }
+}
+
+test "the total loss has to fit" {
+  most = "2020-01-01T00:00:00Z,A,92233720368547758.07\n"
+  expect read_rows(most)[0].loss == Int.max_value()
+  expect read_rows("{most}2020-01-01T00:00:00Z,B,0.01") fails BadLine {
+    line: 3,
+    problem: :too_much_loss,
+  }
+}
