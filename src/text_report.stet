@@ -1,0 +1,75 @@
+// The report that people read.
+import printf
+import time
+import unicode
+import ./contract { Shock, Terms }
+import ./money
+import ./settlement { Amounts, Region, Settlement }
+
+fn timestamp(moment: Moment) -> Text { time.Timestamp.of(moment).text() }
+
+fn terms_line(terms: Terms) -> Text {
+  hours = terms.hours.with_noun("hour", "hours")
+  limits = "deductible {money.format(terms.deductible)}, ceiling {money.format(terms.ceiling)}"
+  "Terms: windows of {hours}, {limits}\n"
+}
+
+fn figures(shock_count: Int, amounts: Amounts) -> List<Text> {
+  [
+    shock_count.with_commas(),
+    money.format(amounts.loss),
+    money.format(amounts.recovered),
+    money.format(amounts.retained),
+  ]
+}
+
+fn events_table(region: Region) -> Text {
+  var rows: List<List<Text>> = [
+    ["Event", "Opens", "Closes", "Shocks", "Loss", "Recovered", "Retained"],
+  ]
+
+  for at, event in region.events {
+    labels: List<Text> = ["{at + 1}", timestamp(event.window.start), timestamp(event.window.end)]
+    rows.push(labels + figures(event.shocks.size, event.amounts))
+  }
+
+  loss = region.outside.sum(shock => shock.loss)
+  outside = Amounts { loss, recovered: 0, retained: loss }
+  shock_count = region.events.sum(event => event.shocks.size) + region.outside.size
+  rows.push(["Outside", "", ""] + figures(region.outside.size, outside))
+  rows.push(["Total", "", ""] + figures(shock_count, region.amounts))
+  unicode.format_table(rows, [:left, :left, :left, :right, :right, :right, :right])
+}
+
+fn outside_table(shocks: [Shock]) -> Text {
+  var rows: List<List<Text>> = [["Left outside", "Time", "Loss"]]
+  for shock in shocks {
+    rows.push(["line {shock.line}", timestamp(shock.time), money.format(shock.loss)])
+  }
+
+  unicode.format_table(rows, [:left, :left, :right])
+}
+
+fn totals_table(settled: Settlement) -> Text {
+  gain = settled.amounts.recovered - settled.simple_recovery
+  rows: List<List<Text>> = [
+    ["Total loss", money.format(settled.amounts.loss)],
+    ["Recovered", money.format(settled.amounts.recovered)],
+    ["Retained", money.format(settled.amounts.retained)],
+    ["Recovered by starting at the first shock", money.format(settled.simple_recovery)],
+    ["Gained by placing the windows", money.format(gain)],
+  ]
+
+  unicode.format_table(rows, [:left, :right])
+}
+
+pub fn render(settled: Settlement, terms: Terms) -> Text {
+  var report = terms_line(terms)
+  for region in settled.regions {
+    report.add("\nRegion: {printf.replace_control_chars(region.name)}\n{events_table(region)}")
+    if not region.outside.is_empty() { report.add("\n{outside_table(region.outside)}") }
+  }
+
+  report.add("\n{totals_table(settled)}")
+  report
+}
