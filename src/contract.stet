@@ -6,7 +6,8 @@ pub type Cents = Int where it >= 0
 pub type Hours = Int where 1 <= it <= 87_658_200
 pub type ShockTime = Moment where -62_167_219_200_000_000 <= it.micros() < 253_402_300_800_000_000
 
-pub data Terms { hours: Hours, deductible: Cents, ceiling: Cents }
+// A window runs for all of `hours`, unless the contract allows short ones.
+pub data Terms { hours: Hours, deductible: Cents, ceiling: Cents, allows_short: Bool = false }
 
 // `line` is the shock's line in the input, which tells two like shocks apart.
 pub data Shock { line: Size, time: ShockTime, region: Text, loss: Cents }

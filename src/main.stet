@@ -1,4 +1,4 @@
-// quakes [FILE] --hours N --deductible AMOUNT --ceiling AMOUNT
+// quakes [FILE] --hours N --deductible AMOUNT --ceiling AMOUNT [--allow-short]
 //
 // Reads shocks from the named file, or from standard input, and reports the contract events that
 // recover the most.
@@ -20,6 +20,7 @@ data Options {
   hours: Hours,        // the length of a window
   deductible: Amount,  // the part of each event's loss that isn't recovered
   ceiling: Amount,     // the most that one event recovers, after the deductible
+  allow_short: Bool,   // let a window close early, so that another can open
 }
 
 Options is cli.Cli {
@@ -29,7 +30,12 @@ Options is cli.Cli {
 }
 
 fn Options.terms(self) -> Terms {
-  Terms { hours: @hours, deductible: @deductible.units, ceiling: @ceiling.units }
+  Terms {
+    hours: @hours,
+    deductible: @deductible.units,
+    ceiling: @ceiling.units,
+    allows_short: @allow_short,
+  }
 }
 
 // The ways that a run can fail. Each one holds the message for the user.

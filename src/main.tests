@@ -24,6 +24,18 @@ test "the example's report, from a file or from standard input" with scenarios {
   })
 }
 
+test "two large shocks an hour apart are two events only if windows may be short" with scenarios {
+  input = "time,region,loss\n2020-01-01T00:00:00Z,A,6e7\n2020-01-01T01:00:00Z,A,6e7\n"
+  with_tool(() => {
+    full = run_command(layer, input: input).stdout
+    expect full.contains("\nRecovered                                  50,000,000.00\n")
+
+    short = run_command("{layer} --allow-short", input: input).stdout
+    expect short.starts_with("Terms: windows of up to 72 hours,")
+    expect short.contains("\nRecovered                                 100,000,000.00\n")
+  })
+}
+
 test "a file with no shocks has totals of zero" with scenarios {
   expected = """
     Terms: windows of 1 hour, deductible 0.00, ceiling 0.05

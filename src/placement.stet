@@ -30,6 +30,31 @@ fn plan_with(window: Window, plans: [Plan], timeline: Timeline, terms: Terms) ->
   Plan { window, total: terms.recovery(timeline.loss_in(window)) + most_from(plans, window.end) }
 }
 
+// Returns the window from `start` that stays open until a plan opens at `moment` or later, or until
+// its hours are up.
+fn window_until(moment: Moment, start: Moment, plans: [Plan], terms: Terms) -> Window {
+  full = terms.full_window(start)
+  next = best_from(plans, moment) else return full
+  Window { start, end: min(next.window.start, full.end) }
+}
+
+// Returns the best plan that opens at `start`. A window is cut short only if that recovers more.
+//
+// Until a window reaches the ceiling, a loss is worth at least as much in it as in a later one, and
+// after that it's worth nothing. So the only cuts to try are just before and just after the shock
+// that goes over the ceiling.
+fn best_plan_at(start: Moment, plans: [Plan], timeline: Timeline, terms: Terms) -> Plan {
+  full = plan_with(terms.full_window(start), plans, timeline, terms)
+  if not terms.allows_short { return full }
+
+  top = terms.deductible.checked_add(terms.ceiling) else return full  // No loss is that large.
+  excess = timeline.time_of_excess(start, top) else return full
+  late_cut = plan_with(window_until(excess + 1us, start, plans, terms), plans, timeline, terms)
+  early_cut = plan_with(window_until(excess, start, plans, terms), plans, timeline, terms)
+  cut = if early_cut.total > late_cut.total { early_cut } else { late_cut }
+  if cut.total > full.total { cut } else { full }
+}
+
 // Returns the latest start before `start` that's worth trying. A window loses nothing by sliding
 // later until it opens at a shock or closes where a plan opens, so only those starts are tried.
 fn previous_start(start: Moment, plans: [Plan], timeline: Timeline, terms: Terms) -> Moment? {
@@ -52,7 +77,7 @@ fn find_plans(timeline: Timeline, terms: Terms) -> List<Plan> {
   var plans = List<Plan>()
   var next: Moment? = timeline.shocks.last()?.time
   while next is some(start) {
-    plan = plan_with(terms.full_window(start), plans, timeline, terms)
+    plan = best_plan_at(start, plans, timeline, terms)
     if is_worth_keeping(plan, plans, timeline) { plans.push(plan) }
     next = previous_start(start, plans, timeline, terms)
   }

@@ -33,6 +33,23 @@ test "shocks at one instant stay together" {
   expect best([(0, 0), (100, 60), (100, 60)]) == [hours(100, 172)]
 }
 
+const short = Terms { ..usual, allows_short: true }
+
+test "a short window closes where the next one opens, and a tie goes to the later cut" {
+  expect best([(0, 60), (1, 5), (2, 60)], short) == [hours(0, 2), hours(2, 74)]
+}
+
+test "the shock that goes over the ceiling is kept or passed on, whichever pays more" {
+  expect best([(0, 55), (1, 40)], short) == [hours(0, 1), hours(1, 73)]
+  expect best([(0, 20), (1, 41), (2, 60)], short) == [hours(0, 2), hours(2, 74)]
+}
+
+test "a window isn't cut short for nothing" {
+  expect best([(0, 20), (1, 20)], Terms { ..short, deductible: 0 }) == [hours(0, 72)]
+  expect best([(0, 60), (1, 10)], short) == [hours(0, 72)]
+  expect best([(0, 60), (1, 60)], Terms { ..short, ceiling: Int.max_value() }) == [hours(0, 72)]
+}
+
 type SmallHours = Int where 1 <= it <= 6
 type Rows = List<(Hour, SmallLoss)>
 
@@ -41,14 +58,17 @@ fn model_payment(rows: Rows, start: Moment, end: Moment, terms: Terms) -> Int {
   (loss - terms.deductible).clamp(0, terms.ceiling)
 }
 
-// Tries a window at every hour from the first shock on, and returns the most that's recovered.
+// Tries every window of whole hours from the first shock on, and returns the most that's recovered.
 fn model_most(rows: Rows, terms: Terms) -> Int {
   first = rows.map(row => row.0).min() else return 0
   var most = List.filled(30, 0)
   for start in reverse first..15 {
-    end = start + terms.hours
-    paid = model_payment(rows, at_hour(start), at_hour(end), terms)
-    most[start] = max(most[start + 1], paid + most[end])
+    most[start] = most[start + 1]
+    shortest = if terms.allows_short { 1 } else { terms.hours }
+    for end in start + shortest..=start + terms.hours {
+      paid = model_payment(rows, at_hour(start), at_hour(end), terms)
+      most[start] = max(most[start], paid + most[end])
+    }
   }
 
   most[first]
@@ -59,11 +79,14 @@ test "the windows are allowed, all pay, and recover as much as a plain search fi
   length: SmallHours,
   deductible: SmallLoss,
   ceiling: SmallLoss,
+  allows_short: Bool,
 ) {
-  terms = Terms { hours: length, deductible, ceiling }
+  terms = Terms { hours: length, deductible, ceiling, allows_short }
   windows = best(widened(rows), terms)
   for at, window in windows {
-    expect window.end - window.start == length * 1h
+    is_cut_by_next = windows.get(at + 1)?.start == window.end
+    expect window.start < window.end <= window.start + length * 1h
+    expect window.end - window.start == length * 1h or (allows_short and is_cut_by_next)
     expect rows.any(row => at_hour(row.0) <= window.start)
     expect at == 0 or windows[at - 1].end <= window.start
   }

@@ -40,13 +40,14 @@ test "each loss is counted once, the cents add up, and the simple way does no be
   length: SmallHours,
   deductible: SmallLoss,
   ceiling: SmallLoss,
+  allows_short: Bool,
 ) {
   shocks = List.filled_by(rows.size, at => {
     (place, hour, loss) = rows[at]
     Shock { line: at, time: at_hour(hour), region: place.name, loss }
   })
 
-  settled = settle(shocks, Terms { hours: length, deductible, ceiling })
+  settled = settle(shocks, Terms { hours: length, deductible, ceiling, allows_short })
   var counted = List<Shock>(), recovered = 0
   for region in settled.regions {
     own = shocks.filter(shock => shock.region == region.name).sorted_by(shock => shock.time)

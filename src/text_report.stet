@@ -11,7 +11,8 @@ fn timestamp(moment: Moment) -> Text { time.Timestamp.of(moment).text() }
 fn terms_line(terms: Terms) -> Text {
   hours = terms.hours.with_noun("hour", "hours")
   limits = "deductible {money.format(terms.deductible)}, ceiling {money.format(terms.ceiling)}"
-  "Terms: windows of {hours}, {limits}\n"
+  length = if terms.allows_short { "up to {hours}" } else { hours }
+  "Terms: windows of {length}, {limits}\n"
 }
 
 fn figures(shock_count: Int, amounts: Amounts) -> List<Text> {

@@ -1,5 +1,5 @@
 // One region's shocks in order of time, with running totals that give any window's loss quickly.
-import ./contract { Cents, Shock, Window }
+import ./contract { Cents, Shock, ShockTime, Window }
 
 // `totals[n]` is the loss of the first n shocks.
 pub type Timeline { pub readonly shocks: List<Shock>, totals: List<Cents> }
@@ -24,4 +24,11 @@ pub fn Timeline.loss_in(self, window: Window) -> Cents {
   require window.start <= window.end
 
   @totals[@count_before(window.end)] - @totals[@count_before(window.start)]
+}
+
+// Returns the time of the shock that takes the loss since `start` over `limit`, if one does.
+pub fn Timeline.time_of_excess(self, start: Moment, limit: Cents) -> ShockTime? {
+  earlier_loss = @totals[@count_before(start)]
+  within_limit = @totals[1..].partition_point(total => total - earlier_loss <= limit)
+  @shocks.get(within_limit)?.time
 }

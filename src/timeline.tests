@@ -1,4 +1,4 @@
-import ./samples { Hour, SmallLoss, hours, shocks_of, widened }
+import ./samples { Hour, SmallLoss, at_hour, hours, shocks_of, widened }
 
 test "shocks are put in order of time, and ties keep their order" {
   timeline = Timeline(shocks_of([(5, 1), (0, 2), (5, 3), (-1, 4)]))
@@ -13,4 +13,11 @@ test "a window's loss is that of the shocks in it" (
   end = start + length
   expected = rows.filter(row => start <= row.0 < end).sum(row => Int(row.1))
   expect Timeline(shocks_of(widened(rows))).loss_in(hours(start, end)) == expected
+}
+
+test "the excess comes with the first shock that goes over the limit" {
+  timeline = Timeline(shocks_of([(0, 9), (1, 4), (2, 6), (3, 0), (4, 1)]))
+  expect timeline.time_of_excess(at_hour(1), 9) == at_hour(2)
+  expect timeline.time_of_excess(at_hour(1), 10) == at_hour(4)
+  expect timeline.time_of_excess(at_hour(1), 11) is none
 }
