@@ -1,4 +1,4 @@
-// quakes [FILE] --hours N --deductible AMOUNT --ceiling AMOUNT [--allow-short]
+// quakes [FILE] --hours N --deductible AMOUNT --ceiling AMOUNT [--allow-short] [--json]
 //
 // Reads shocks from the named file, or from standard input, and reports the contract events that
 // recover the most.
@@ -7,6 +7,7 @@ import io
 import system
 import ./catalog
 import ./contract { Hours, Terms }
+import ./json_report
 import ./money { Money }
 import ./settlement
 import ./text_report
@@ -21,6 +22,7 @@ data Options {
   deductible: Amount,  // the part of each event's loss that isn't recovered
   ceiling: Amount,     // the most that one event recovers, after the deductible
   allow_short: Bool,   // let a window close early, so that another can open
+  json: Bool,          // print JSON, which also lists each event's shocks
 }
 
 Options is cli.Cli {
@@ -50,7 +52,13 @@ fn run(options: Options) {
   terms = options.terms()
   input = read_input(options.file)
   shocks = catalog.read(input, terms) catch e { fail Failure.bad_input("{e}") }
-  report = text_report.render(settlement.settle(shocks, terms), terms)
+  settled = settlement.settle(shocks, terms)
+  report = if options.json {
+    json_report.render(settled, terms)
+  } else {
+    text_report.render(settled, terms)
+  }
+
   io.with_stdout(printer => printer(report)) catch e {
     fail Failure.write_failed("the output is incomplete: {e.text()}")
   }

@@ -36,6 +36,34 @@ test "two large shocks an hour apart are two events only if windows may be short
   })
 }
 
+test "the JSON report lists every shock, with amounts in cents" with scenarios {
+  input = """
+    time,region,loss
+    2026-01-01T00:00:00Z,North,1
+    2026-01-03T12:00:00Z,North,20
+    2026-01-04T08:00:00.25Z,North,20.05
+    2026-01-04T08:00:00Z,South,3
+    """
+  pieces = [
+    `{"terms":{"hours":72,"deductible_cents":1000,"ceiling_cents":5000,"allow_short":false},`,
+    `"loss_cents":4405,"recovered_cents":3005,"retained_cents":1400,"simple_recovery_cents":2105,`,
+    `"regions":[{"name":"North",`,
+    `"loss_cents":4105,"recovered_cents":3005,"retained_cents":1100,"simple_recovery_cents":2105,`,
+    `"events":[{"opens":"2026-01-03T12:00:00.000Z","closes":"2026-01-06T12:00:00.000Z",`,
+    `"loss_cents":4005,"recovered_cents":3005,"retained_cents":1000,`,
+    `"shocks":[{"line":3,"time":"2026-01-03T12:00:00.000Z","loss_cents":2000},`,
+    `{"line":4,"time":"2026-01-04T08:00:00.250Z","loss_cents":2005}]}],`,
+    `"outside":[{"line":2,"time":"2026-01-01T00:00:00.000Z","loss_cents":100}]},`,
+    `{"name":"South",`,
+    `"loss_cents":300,"recovered_cents":0,"retained_cents":300,"simple_recovery_cents":0,`,
+    `"events":[],"outside":[{"line":5,"time":"2026-01-04T08:00:00.000Z","loss_cents":300}]}]}`,
+  ]
+  with_tool(() => {
+    expect run_command("--json --hours 72 --deductible 10 --ceiling 50", input: input)
+      == CommandResult { stdout: pieces.join("") + "\n" }
+  })
+}
+
 test "a file with no shocks has totals of zero" with scenarios {
   expected = """
     Terms: windows of 1 hour, deductible 0.00, ceiling 0.05
