@@ -36,6 +36,12 @@ pub spec fn payment(terms: Terms, loss: Int) -> Int {
   min(max(loss - terms.deductible, 0), terms.ceiling)
 }
 
+pub spec fn total_loss(shocks: [Shock]) -> Int { shocks.sum(shock => shock.loss) }
+
+pub spec fn loss_between(shocks: [Shock], start: Moment, end: Moment) -> Int {
+  shocks.sum(shock => if start <= shock.time < end { shock.loss } else { 0 })
+}
+
 test "an event pays the loss above the deductible, up to the ceiling" {
   terms = Terms { hours: 72, deductible: 10, ceiling: 50 }
   losses: List<Cents> = [0, 10, 11, 59, 60, 61, Int.max_value()]

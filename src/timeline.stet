@@ -1,18 +1,41 @@
 // One region's shocks in order of time, with running totals that give any window's loss quickly.
-import ./contract { Cents, Shock, ShockTime, Window }
+import ./contract { Cents, Shock, ShockTime, Window, loss_between, total_loss }
 
-// `totals[n]` is the loss of the first n shocks.
 pub type Timeline { pub readonly shocks: List<Shock>, totals: List<Cents> }
+  claim in_time_order(@shocks)
+  claim @totals.size == @shocks.size + 1
+  claim every n in 0..@totals.size { @totals[n] == total_loss(@shocks[..n]) }
+
+pub spec fn in_time_order(shocks: [Shock]) -> Bool {
+  every i in 0..shocks.size {
+    every j in i..shocks.size { shocks[i].time <= shocks[j].time }
+  }
+}
+
+pub spec fn loss_before(shocks: [Shock], moment: Moment) -> Int {
+  shocks.sum(shock => if shock.time < moment { shock.loss } else { 0 })
+}
 
 // The losses have to add up to an amount that fits in Cents.
 pub fn Timeline.new(unsorted: [Shock]) -> Timeline {
+  claim is_permutation(result.shocks, unsorted)
+
   shocks = unsorted.sorted_by(shock => shock.time)
   var totals: List<Cents> = [0]
-  for at, shock in shocks { totals.push(totals[at] + shock.loss) }
+  for at, shock in shocks {
+    invariant totals.size == at + 1
+    invariant every n in 0..totals.size { totals[n] == total_loss(shocks[..n]) }
+
+    totals.push(totals[at] + shock.loss)
+  }
+
   Timeline { shocks, totals }
 }
 
 pub fn Timeline.count_before(self, moment: Moment) -> Size {
+  claim result <= @shocks.size
+  claim every i in 0..@shocks.size { (i < result) == (@shocks[i].time < moment) }
+
   @shocks.partition_point(shock => shock.time < moment)
 }
 
@@ -20,15 +43,53 @@ pub fn Timeline.has_shock_at(self, moment: Moment) -> Bool {
   @shocks.get(@count_before(moment)) is some(shock) and shock.time == moment
 }
 
+fn Timeline.total_before(self, moment: Moment) -> Cents {
+  claim result == loss_before(@shocks, moment)
+
+  count = @count_before(moment)
+  proof loss_of_prefix(@shocks, moment, count)
+  @totals[count]
+}
+
 pub fn Timeline.loss_in(self, window: Window) -> Cents {
   require window.start <= window.end
+  claim result == loss_between(@shocks, window.start, window.end)
 
-  @totals[@count_before(window.end)] - @totals[@count_before(window.start)]
+  proof loss_splits(@shocks, window.start, window.end)
+  @total_before(window.end) - @total_before(window.start)
 }
 
 // Returns the time of the shock that takes the loss since `start` over `limit`, if one does.
 pub fn Timeline.time_of_excess(self, start: Moment, limit: Cents) -> ShockTime? {
-  earlier_loss = @totals[@count_before(start)]
+  claim if result is some(time) {
+    loss_before(@shocks, time)
+      <= loss_before(@shocks, start) + limit
+      < loss_before(@shocks, time + 1us)
+  }
+
+  claim if result is none { total_loss(@shocks) <= loss_before(@shocks, start) + limit }
+
+  earlier_loss = @total_before(start)
   within_limit = @totals[1..].partition_point(total => total - earlier_loss <= limit)
-  @shocks.get(within_limit)?.time
+  shock = try @shocks.get(within_limit)
+  proof loss_around_shock(@shocks, within_limit)
+  shock.time
+}
+
+proof fn loss_of_prefix(shocks: [Shock], moment: Moment, count: Int) {
+  require 0 <= count <= shocks.size
+  require every i in 0..shocks.size { (i < count) == (shocks[i].time < moment) }
+  claim loss_before(shocks, moment) == total_loss(shocks[..count])
+}
+
+pub proof fn loss_splits(shocks: [Shock], start: Moment, end: Moment) {
+  require start <= end
+  claim loss_between(shocks, start, end) == loss_before(shocks, end) - loss_before(shocks, start)
+  claim 0 <= loss_before(shocks, start) <= loss_before(shocks, end) <= total_loss(shocks)
+}
+
+proof fn loss_around_shock(shocks: [Shock], at: Int) {
+  require 0 <= at < shocks.size and in_time_order(shocks)
+  claim loss_before(shocks, shocks[at].time) <= total_loss(shocks[..at])
+  claim loss_before(shocks, shocks[at].time + 1us) >= total_loss(shocks[..at + 1])
 }
