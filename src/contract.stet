@@ -42,6 +42,37 @@ pub spec fn loss_between(shocks: [Shock], start: Moment, end: Moment) -> Int {
   shocks.sum(shock => if start <= shock.time < end { shock.loss } else { 0 })
 }
 
+pub spec fn paid_for(window: Window, shocks: [Shock], terms: Terms) -> Int {
+  payment(terms, loss_between(shocks, window.start, window.end))
+}
+
+pub spec fn total_paid(windows: [Window], shocks: [Shock], terms: Terms) -> Int {
+  windows.sum(window => paid_for(window, shocks, terms))
+}
+
+pub spec fn has_allowed_length(window: Window, terms: Terms) -> Bool {
+  length = (window.end - window.start).micros()
+  full = terms.hours * 3_600_000_000
+  if terms.allows_short { 0 < length <= full } else { length == full }
+}
+
+// A window has an allowed length, and doesn't open before the region's first shock.
+pub spec fn is_allowed(window: Window, shocks: [Shock], terms: Terms) -> Bool {
+  has_allowed_length(window, terms) and any shock in shocks { shock.time <= window.start }
+}
+
+// Each window closes by the time that any later one opens.
+pub spec fn never_overlap(windows: [Window]) -> Bool {
+  every j in 0..windows.size {
+    every i in 0..j { windows[i].end <= windows[j].start }
+  }
+}
+
+// Says whether the contract allows these windows, listed in order of time, for one region's shocks.
+pub spec fn are_allowed(windows: [Window], shocks: [Shock], terms: Terms) -> Bool {
+  never_overlap(windows) and every window in windows { is_allowed(window, shocks, terms) }
+}
+
 test "an event pays the loss above the deductible, up to the ceiling" {
   terms = Terms { hours: 72, deductible: 10, ceiling: 50 }
   losses: List<Cents> = [0, 10, 11, 59, 60, 61, Int.max_value()]

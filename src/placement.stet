@@ -1,11 +1,20 @@
 // Chooses one region's windows.
-import ./contract { Cents, Terms, Window }
+part proofs/placement
+
+import ./contract {
+  Cents, Shock, ShockTime, Terms, Window, are_allowed, has_allowed_length, is_allowed,
+  never_overlap, paid_for, total_paid,
+}
 import ./timeline { Timeline }
 
 // The simple way: open a window at the first shock, and then at each shock that isn't yet covered.
 pub fn simple_windows(timeline: Timeline, terms: Terms) -> List<Window> {
+  claim are_allowed(result, timeline.shocks, terms)
+
   var windows = List<Window>()
   for shock in timeline.shocks {
+    invariant are_allowed(windows, timeline.shocks, terms)
+
     if windows.last() is some(last) and shock.time < last.end { continue }
     windows.push(terms.full_window(shock.time))
   }
@@ -19,20 +28,48 @@ data Plan { window: Window, total: Cents }
 // Plans are kept latest first, and an earlier plan never has a smaller total. So of the plans that
 // open at `moment` or later, which this counts, the last is the best.
 fn count_from(plans: [Plan], moment: Moment) -> Size {
+  proved require are_ordered(plans)
+  claim result <= plans.size
+  claim every i in 0..plans.size { (i < result) == (plans[i].window.start >= moment) }
+
   plans.partition_point(plan => plan.window.start >= moment)
 }
 
-fn best_from(plans: [Plan], moment: Moment) -> Plan? { plans.get(count_from(plans, moment) - 1) }
+fn best_from(plans: [Plan], moment: Moment) -> Plan? {
+  proved require are_ordered(plans)
+  claim if result is some(plan) {
+    plans.has(plan) and plan.window.start >= moment and plan.total == best_total(plans, moment)
+  }
 
-fn most_from(plans: [Plan], moment: Moment) -> Cents { best_from(plans, moment)?.total else 0 }
+  claim if result is none { best_total(plans, moment) == 0 }
+
+  count = count_from(plans, moment)
+  proof best_total_at(plans, moment, count)
+  plans.get(count - 1)
+}
+
+fn most_from(plans: [Plan], moment: Moment) -> Cents {
+  proved require are_ordered(plans)
+  claim result == best_total(plans, moment)
+
+  best_from(plans, moment)?.total else 0
+}
 
 fn plan_with(window: Window, plans: [Plan], timeline: Timeline, terms: Terms) -> Plan {
+  proved require are_ordered(plans)
+  claim result.window == window and result.total == worth(window, plans, timeline.shocks, terms)
+
   Plan { window, total: terms.recovery(timeline.loss_in(window)) + most_from(plans, window.end) }
 }
 
 // Returns the window from `start` that stays open until a plan opens at `moment` or later, or until
 // its hours are up.
-fn window_until(moment: Moment, start: Moment, plans: [Plan], terms: Terms) -> Window {
+fn window_until(moment: Moment, start: ShockTime, plans: [Plan], terms: Terms) -> Window {
+  proved require are_ordered(plans), open_after(plans, start)
+  claim result.start == start < result.end <= start + terms.length()
+  claim result.end >= min(moment, start + terms.length())
+  claim best_total(plans, result.end) >= best_total(plans, moment)
+
   full = terms.full_window(start)
   next = best_from(plans, moment) else return full
   Window { start, end: min(next.window.start, full.end) }
@@ -43,7 +80,11 @@ fn window_until(moment: Moment, start: Moment, plans: [Plan], terms: Terms) -> W
 // Until a window reaches the ceiling, a loss is worth at least as much in it as in a later one, and
 // after that it's worth nothing. So the only cuts to try are just before and just after the shock
 // that goes over the ceiling.
-fn best_plan_at(start: Moment, plans: [Plan], timeline: Timeline, terms: Terms) -> Plan {
+fn best_plan_at(start: ShockTime, plans: [Plan], timeline: Timeline, terms: Terms) -> Plan {
+  proved require are_sound(plans, timeline.shocks, terms), open_after(plans, start)
+  claim result.window.start == start and has_allowed_length(result.window, terms)
+  claim result.total == worth(result.window, plans, timeline.shocks, terms)
+
   full = plan_with(terms.full_window(start), plans, timeline, terms)
   if not terms.allows_short { return full }
 
@@ -57,7 +98,12 @@ fn best_plan_at(start: Moment, plans: [Plan], timeline: Timeline, terms: Terms) 
 
 // Returns the latest start before `start` that's worth trying. A window loses nothing by sliding
 // later until it opens at a shock or closes where a plan opens, so only those starts are tried.
-fn previous_start(start: Moment, plans: [Plan], timeline: Timeline, terms: Terms) -> Moment? {
+fn previous_start(start: ShockTime, plans: [Plan], timeline: Timeline, terms: Terms) -> ShockTime? {
+  proved require are_ordered(plans)
+  claim if result is some(previous) {
+    previous < start and any shock in timeline.shocks { shock.time <= previous }
+  }
+
   shock = try timeline.shocks.get(timeline.count_before(start) - 1)
   plan = plans.get(count_from(plans, start + terms.length())) else return shock.time
   max(shock.time, plan.window.start - terms.length())
@@ -67,6 +113,8 @@ fn previous_start(start: Moment, plans: [Plan], timeline: Timeline, terms: Terms
 // a main shock isn't left outside in favor of its aftershock. But it has to pay, and to open at a
 // shock: otherwise every plan would have an equal one a window earlier, back to the first shock.
 fn is_worth_keeping(plan: Plan, plans: [Plan], timeline: Timeline) -> Bool {
+  proved require are_ordered(plans)
+
   most = most_from(plans, plan.window.start)
   if plan.total != most { return plan.total > most }
   plan.total > most_from(plans, plan.window.end) and timeline.has_shock_at(plan.window.start)
@@ -74,11 +122,22 @@ fn is_worth_keeping(plan: Plan, plans: [Plan], timeline: Timeline) -> Bool {
 
 // Works backward from the last shock to the first, so that each start can build on the later ones.
 fn find_plans(timeline: Timeline, terms: Terms) -> List<Plan> {
+  claim are_sound(result, timeline.shocks, terms)
+
   var plans = List<Plan>()
-  var next: Moment? = timeline.shocks.last()?.time
+  var next: ShockTime? = timeline.shocks.last()?.time
   while next is some(start) {
+    invariant are_sound(plans, timeline.shocks, terms)
+    invariant if next is some(moment) {
+      open_after(plans, moment) and any shock in timeline.shocks { shock.time <= moment }
+    }
+
     plan = best_plan_at(start, plans, timeline, terms)
-    if is_worth_keeping(plan, plans, timeline) { plans.push(plan) }
+    if is_worth_keeping(plan, plans, timeline) {
+      proof push_is_sound(plans, plan, timeline.shocks, terms)
+      plans.push(plan)
+    }
+
     next = previous_start(start, plans, timeline, terms)
   }
 
@@ -87,9 +146,20 @@ fn find_plans(timeline: Timeline, terms: Terms) -> List<Plan> {
 
 // Returns the windows that recover the most, in order of time. Each of them pays something.
 pub fn best_windows(timeline: Timeline, terms: Terms) -> List<Window> {
+  // **Allowed windows.** Windows never overlap, have an allowed length, and don't open before the
+  // first shock.
+  claim are_allowed(result, timeline.shocks, terms)
+  claim every window in result { paid_for(window, timeline.shocks, terms) > 0 }
+
   plans = find_plans(timeline, terms)
   var windows = List<Window>(), next = plans.last()
   while next is some(plan) {
+    invariant are_allowed(windows, timeline.shocks, terms)
+    invariant every window in windows { paid_for(window, timeline.shocks, terms) > 0 }
+    invariant if next is some(first) {
+      plans.has(first) and every window in windows { window.end <= first.window.start }
+    }
+
     windows.push(plan.window)
     next = best_from(plans, plan.window.end)
   }
