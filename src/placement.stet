@@ -5,7 +5,7 @@ import ./contract {
   Cents, Shock, ShockTime, Terms, Window, are_allowed, has_allowed_length, is_allowed,
   never_overlap, paid_for, total_paid,
 }
-import ./timeline { Timeline }
+import ./timeline { Timeline, loss_before, loss_splits }
 
 // The simple way: open a window at the first shock, and then at each shock that isn't yet covered.
 pub fn simple_windows(timeline: Timeline, terms: Terms) -> List<Window> {
@@ -66,9 +66,7 @@ fn plan_with(window: Window, plans: [Plan], timeline: Timeline, terms: Terms) ->
 // its hours are up.
 fn window_until(moment: Moment, start: ShockTime, plans: [Plan], terms: Terms) -> Window {
   proved require are_ordered(plans), open_after(plans, start)
-  claim result.start == start < result.end <= start + terms.length()
-  claim result.end >= min(moment, start + terms.length())
-  claim best_total(plans, result.end) >= best_total(plans, moment)
+  claim lasts_until(result, moment, start, plans, terms)
 
   full = terms.full_window(start)
   next = best_from(plans, moment) else return full
@@ -84,14 +82,24 @@ fn best_plan_at(start: ShockTime, plans: [Plan], timeline: Timeline, terms: Term
   proved require are_sound(plans, timeline.shocks, terms), open_after(plans, start)
   claim result.window.start == start and has_allowed_length(result.window, terms)
   claim result.total == worth(result.window, plans, timeline.shocks, terms)
+  proved require are_unbeaten(plans, start + 1us, timeline.shocks, terms)
+  claim every rival: Window {
+    if rival.start == start and has_allowed_length(rival, terms) {
+      worth(rival, plans, timeline.shocks, terms) <= max(result.total, best_total(plans, start))
+    }
+  }
 
   full = plan_with(terms.full_window(start), plans, timeline, terms)
   if not terms.allows_short { return full }
 
+  proof shorter_windows_lose(start, plans, timeline.shocks, terms)
   top = terms.deductible.checked_add(terms.ceiling) else return full  // No loss is that large.
   excess = timeline.time_of_excess(start, top) else return full
   late_cut = plan_with(window_until(excess + 1us, start, plans, terms), plans, timeline, terms)
   early_cut = plan_with(window_until(excess, start, plans, terms), plans, timeline, terms)
+  proof cuts_suffice(
+    start, excess, early_cut.window, late_cut.window, plans, timeline.shocks, terms,
+  )
   cut = if early_cut.total > late_cut.total { early_cut } else { late_cut }
   if cut.total > full.total { cut } else { full }
 }
@@ -103,6 +111,12 @@ fn previous_start(start: ShockTime, plans: [Plan], timeline: Timeline, terms: Te
   claim if result is some(previous) {
     previous < start and any shock in timeline.shocks { shock.time <= previous }
   }
+
+  claim if result is none {
+    every shock in timeline.shocks { shock.time >= start }
+  }
+
+  claim if result is some(previous) { is_gap(previous, start, plans, timeline.shocks, terms) }
 
   shock = try timeline.shocks.get(timeline.count_before(start) - 1)
   plan = plans.get(count_from(plans, start + terms.length())) else return shock.time
@@ -123,10 +137,17 @@ fn is_worth_keeping(plan: Plan, plans: [Plan], timeline: Timeline) -> Bool {
 // Works backward from the last shock to the first, so that each start can build on the later ones.
 fn find_plans(timeline: Timeline, terms: Terms) -> List<Plan> {
   claim are_sound(result, timeline.shocks, terms)
+  claim every shock in timeline.shocks { are_unbeaten(result, shock.time, timeline.shocks, terms) }
 
   var plans = List<Plan>()
   var next: ShockTime? = timeline.shocks.last()?.time
+  proof if next is some(last) { nothing_after_last_shock(last, timeline.shocks, terms) }
   while next is some(start) {
+    invariant if next is some(moment) { are_unbeaten(plans, moment + 1us, timeline.shocks, terms) }
+    invariant if next is none {
+      every shock in timeline.shocks { are_unbeaten(plans, shock.time, timeline.shocks, terms) }
+    }
+
     invariant are_sound(plans, timeline.shocks, terms)
     invariant if next is some(moment) {
       open_after(plans, moment) and any shock in timeline.shocks { shock.time <= moment }
@@ -135,10 +156,15 @@ fn find_plans(timeline: Timeline, terms: Terms) -> List<Plan> {
     plan = best_plan_at(start, plans, timeline, terms)
     if is_worth_keeping(plan, plans, timeline) {
       proof push_is_sound(plans, plan, timeline.shocks, terms)
+      proof push_is_unbeaten(plans, plan, timeline.shocks, terms)
       plans.push(plan)
     }
 
+    prove are_unbeaten(plans, start, timeline.shocks, terms)
     next = previous_start(start, plans, timeline, terms)
+    proof if next is some(previous) {
+      gap_is_unbeaten(previous, start, plans, timeline.shocks, terms)
+    }
   }
 
   plans
@@ -151,9 +177,26 @@ pub fn best_windows(timeline: Timeline, terms: Terms) -> List<Window> {
   claim are_allowed(result, timeline.shocks, terms)
   claim every window in result { paid_for(window, timeline.shocks, terms) > 0 }
 
+  // **Most recovered.** No windows that the contract allows recover more than these.
+  claim every rivals: List<Window> {
+    if are_allowed(rivals, timeline.shocks, terms) {
+      total_paid(rivals, timeline.shocks, terms) <= total_paid(result, timeline.shocks, terms)
+    }
+  }
+
   plans = find_plans(timeline, terms)
+  spec most = plans.last()?.total else 0
+  prove every rivals: List<Window> {
+    if are_allowed(rivals, timeline.shocks, terms) {
+      total_paid(rivals, timeline.shocks, terms) <= most
+    }
+  } by {
+    no_rivals_pay_more(rivals, plans, timeline.shocks, terms)
+  }
+
   var windows = List<Window>(), next = plans.last()
   while next is some(plan) {
+    invariant total_paid(windows, timeline.shocks, terms) + (next?.total else 0) == most
     invariant are_allowed(windows, timeline.shocks, terms)
     invariant every window in windows { paid_for(window, timeline.shocks, terms) > 0 }
     invariant if next is some(first) {

@@ -66,3 +66,249 @@ proof fn push_is_sound(plans: [Plan], plan: Plan, shocks: [Shock], terms: Terms)
   require open_after(plans, plan.window.start), plan.total >= best_total(plans, plan.window.start)
   claim are_sound(plans + [plan], shocks, terms)
 }
+
+// No window that opens at `from` or later does better than the plans do from its start.
+spec fn are_unbeaten(plans: [Plan], from: Moment, shocks: [Shock], terms: Terms) -> Bool {
+  every window: Window {
+    if window.start >= from and has_allowed_length(window, terms) {
+      worth(window, plans, shocks, terms) <= best_total(plans, window.start)
+    }
+  }
+}
+
+// Between these two starts, no window opens at a shock or closes where a plan opens.
+spec fn is_gap(early: Moment, late: Moment, plans: [Plan], shocks: [Shock], terms: Terms) -> Bool {
+  (every shock in shocks { not (early < shock.time < late) }) and every plan in plans {
+    not (early + terms.length() < plan.window.start < late + terms.length())
+  }
+}
+
+proof fn nothing_after_last_shock(last: ShockTime, shocks: [Shock], terms: Terms) {
+  require every shock in shocks { shock.time <= last }
+  claim are_unbeaten([], last + 1us, shocks, terms)
+}
+
+proof fn push_is_unbeaten(plans: [Plan], plan: Plan, shocks: [Shock], terms: Terms) {
+  require are_unbeaten(plans, plan.window.start + 1us, shocks, terms)
+  require every rival: Window {
+    if rival.start == plan.window.start and has_allowed_length(rival, terms) {
+      worth(rival, plans, shocks, terms) <= plan.total
+    }
+  }
+
+  claim are_unbeaten(plans + [plan], plan.window.start, shocks, terms)
+}
+
+proof fn best_total_is_level(plans: [Plan], early: Moment, late: Moment) {
+  require early <= late, every plan in plans { not (early <= plan.window.start < late) }
+  claim best_total(plans, early) == best_total(plans, late)
+}
+
+proof fn loss_is_level(shocks: [Shock], early: Moment, late: Moment) {
+  require early <= late, every shock in shocks { not (early <= shock.time < late) }
+  claim loss_before(shocks, early) == loss_before(shocks, late)
+}
+
+// A window that opens in a gap loses nothing by sliding to the gap's end.
+proof fn slide(
+  window: Window,
+  early: ShockTime,
+  late: ShockTime,
+  plans: [Plan],
+  shocks: [Shock],
+  terms: Terms,
+) {
+  require are_ordered(plans),
+    are_unbeaten(plans, late, shocks, terms),
+    is_gap(early, late, plans, shocks, terms)
+  require early < window.start < late, has_allowed_length(window, terms)
+  claim worth(window, plans, shocks, terms) <= best_total(plans, window.start)
+
+  loss_is_level(shocks, window.start, late)
+  loss_splits(shocks, window.start, window.end)
+  if not terms.allows_short {
+    slid = Window { start: late, end: late + terms.length() }
+    best_total_is_level(plans, window.end, slid.end)
+    loss_splits(shocks, window.end, slid.end)
+    loss_splits(shocks, late, slid.end)
+    prove worth(slid, plans, shocks, terms) <= best_total(plans, late)
+  } else if window.end > late {
+    loss_splits(shocks, late, window.end)
+    prove worth(Window { start: late, end: window.end }, plans, shocks, terms)
+      <= best_total(plans, late)
+  } else {
+    loss_splits(shocks, window.end, late)
+  }
+}
+
+proof fn gap_is_unbeaten(
+  early: ShockTime,
+  late: ShockTime,
+  plans: [Plan],
+  shocks: [Shock],
+  terms: Terms,
+) {
+  require are_ordered(plans),
+    are_unbeaten(plans, late, shocks, terms),
+    is_gap(early, late, plans, shocks, terms)
+  claim are_unbeaten(plans, early + 1us, shocks, terms)
+
+  prove every window: Window {
+    if early < window.start < late and has_allowed_length(window, terms) {
+      worth(window, plans, shocks, terms) <= best_total(plans, window.start)
+    }
+  } by {
+    if early < window.start < late and has_allowed_length(window, terms) {
+      slide(window, early, late, plans, shocks, terms)
+    }
+  }
+}
+
+proof fn best_total_is_reached(plans: [Plan], moment: Moment) {
+  claim best_total(plans, moment) == 0 or any plan in plans {
+    plan.window.start >= moment and plan.total == best_total(plans, moment)
+  }
+}
+
+// With short windows, starting later gives up no more than the losses that are passed over.
+proof fn delay_costs_at_most_the_loss(
+  early: Moment,
+  late: Moment,
+  plans: [Plan],
+  shocks: [Shock],
+  terms: Terms,
+) {
+  require terms.allows_short, early <= late
+  require are_sound(plans, shocks, terms), are_unbeaten(plans, late, shocks, terms)
+  claim best_total(plans, early) + loss_before(shocks, early)
+    <= best_total(plans, late) + loss_before(shocks, late)
+  decreases (late - early).micros()
+
+  loss_splits(shocks, early, late)
+  best_total_is_reached(plans, early)
+  if plans.find_where(plan => plan.window.start >= early and plan.total == best_total(plans, early))
+      is some(at) {
+    window = plans[at].window
+    prove is_sound(plans[at], plans, shocks, terms)
+    loss_splits(shocks, early, window.start)
+    loss_splits(shocks, window.start, window.end)
+    if window.end <= late {
+      delay_costs_at_most_the_loss(window.end, late, plans, shocks, terms)
+    } else if window.start < late {
+      loss_splits(shocks, window.start, late)
+      loss_splits(shocks, late, window.end)
+      prove worth(Window { start: late, end: window.end }, plans, shocks, terms)
+        <= best_total(plans, late)
+    }
+  }
+}
+
+// A window that pays loses nothing by growing, so long as it doesn't go over the ceiling.
+proof fn grow(window: Window, end: Moment, plans: [Plan], shocks: [Shock], terms: Terms) {
+  require terms.allows_short, window.start < window.end <= end
+  require are_sound(plans, shocks, terms), are_unbeaten(plans, end, shocks, terms)
+  require loss_before(shocks, end) - loss_before(shocks, window.start)
+    <= terms.deductible + terms.ceiling
+  claim worth(window, plans, shocks, terms) <= max(
+    worth(Window { start: window.start, end }, plans, shocks, terms),
+    best_total(plans, window.start),
+  )
+
+  delay_costs_at_most_the_loss(window.end, end, plans, shocks, terms)
+  loss_splits(shocks, window.start, window.end)
+  loss_splits(shocks, window.start, end)
+  loss_splits(shocks, window.end, end)
+}
+
+// If the shocks from `start` on never go over the ceiling, the full window is the best.
+proof fn shorter_windows_lose(start: ShockTime, plans: [Plan], shocks: [Shock], terms: Terms) {
+  require terms.allows_short,
+    are_sound(plans, shocks, terms),
+    are_unbeaten(plans, start + 1us, shocks, terms)
+  claim every rival: Window {
+    if rival.start == start
+        and has_allowed_length(rival, terms)
+        and loss_before(shocks, start + terms.length()) - loss_before(shocks, start)
+          <= terms.deductible + terms.ceiling {
+      worth(rival, plans, shocks, terms)
+        <= max(worth(terms.full_window(start), plans, shocks, terms), best_total(plans, start))
+    }
+  } by {
+    grow(rival, start + terms.length(), plans, shocks, terms)
+  }
+}
+
+proof fn cuts_suffice(
+  start: ShockTime,
+  excess: ShockTime,
+  early_cut: Window,
+  late_cut: Window,
+  plans: [Plan],
+  shocks: [Shock],
+  terms: Terms,
+) {
+  require terms.allows_short,
+    are_sound(plans, shocks, terms),
+    are_unbeaten(plans, start + 1us, shocks, terms)
+  require loss_before(shocks, excess)
+    <= loss_before(shocks, start) + terms.deductible + terms.ceiling
+    < loss_before(shocks, excess + 1us)
+  require lasts_until(early_cut, excess, start, plans, terms),
+    lasts_until(late_cut, excess + 1us, start, plans, terms)
+  claim every rival: Window {
+    if rival.start == start and has_allowed_length(rival, terms) {
+      worth(rival, plans, shocks, terms) <= max(
+        max(worth(early_cut, plans, shocks, terms), worth(late_cut, plans, shocks, terms)),
+        best_total(plans, start),
+      )
+    }
+  } by {
+    loss_splits(shocks, start, rival.end)
+    if rival.end <= excess {
+      end = min(excess, early_cut.end)
+      loss_splits(shocks, end, excess)
+      grow(rival, end, plans, shocks, terms)
+      loss_splits(shocks, start, end)
+      loss_splits(shocks, end, early_cut.end)
+      loss_splits(shocks, start, early_cut.end)
+    } else {
+      loss_splits(shocks, excess + 1us, late_cut.end)
+      loss_splits(shocks, start, late_cut.end)
+    }
+  }
+}
+
+// The window opens at `start` and lasts until `moment` if its hours allow, but blocks no plan after
+// that.
+spec fn lasts_until(
+  window: Window,
+  moment: Moment,
+  start: Moment,
+  plans: [Plan],
+  terms: Terms,
+) -> Bool {
+  window.start == start < window.end <= start + terms.length()
+    and window.end >= min(moment, start + terms.length())
+    and best_total(plans, window.end) >= best_total(plans, moment)
+}
+
+proof fn rivals_are_bounded(rivals: [Window], plans: [Plan], shocks: [Shock], terms: Terms) {
+  require are_ordered(plans), are_allowed(rivals, shocks, terms), rivals.size > 0
+  require every shock in shocks { are_unbeaten(plans, shock.time, shocks, terms) }
+  claim total_paid(rivals, shocks, terms) <= best_total(plans, rivals[0].start)
+
+  prove worth(rivals[0], plans, shocks, terms) <= best_total(plans, rivals[0].start)
+
+  if rivals.size > 1 { rivals_are_bounded(rivals[1..], plans, shocks, terms) }
+}
+
+proof fn no_rivals_pay_more(rivals: [Window], plans: [Plan], shocks: [Shock], terms: Terms) {
+  require are_ordered(plans), are_allowed(rivals, shocks, terms)
+  require every shock in shocks { are_unbeaten(plans, shock.time, shocks, terms) }
+  claim total_paid(rivals, shocks, terms) <= (plans.last()?.total else 0)
+
+  if rivals.size > 0 {
+    rivals_are_bounded(rivals, plans, shocks, terms)
+    best_total_is_reached(plans, rivals[0].start)
+  }
+}
