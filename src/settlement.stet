@@ -1,5 +1,9 @@
 // Groups shocks into events, and works out who pays what.
-import ./contract { Cents, Shock, Terms, Window }
+part proofs/settlement
+
+import ./contract {
+  Cents, Shock, Terms, Window, are_allowed, loss_between, paid_for, payment, total_loss, total_paid,
+}
 import ./placement
 import ./timeline { Timeline }
 
@@ -20,46 +24,144 @@ pub data Region {
 
 pub data Settlement { regions: List<Region>, amounts: Amounts, simple_recovery: Cents }
 
-fn event_in(window: Window, timeline: Timeline, terms: Terms) -> Event {
-  loss = timeline.loss_in(window)
-  recovered = terms.recovery(loss)
-  shocks = timeline.shocks[timeline.count_before(window.start)..timeline.count_before(window.end)]
-  Event { window, shocks, amounts: Amounts { loss, recovered, retained: loss - recovered } }
+// The event holds its window's shocks, and pays on their loss as the contract says.
+spec fn is_right_event(event: Event, shocks: [Shock], terms: Terms) -> Bool {
+  (every shock in event.shocks { event.window.start <= shock.time < event.window.end })
+    and event.amounts.loss == total_loss(event.shocks)
+    and event.amounts.loss == loss_between(shocks, event.window.start, event.window.end)
+    and event.amounts.recovered == payment(terms, event.amounts.loss)
+    and event.amounts.recovered + event.amounts.retained == event.amounts.loss
 }
 
-// Returns the shocks in the gaps before, between and after the windows.
-fn shocks_outside(windows: [Window], timeline: Timeline) -> List<Shock> {
-  var outside = List<Shock>(), gap_start: Size = 0
-  for window in windows {
+spec fn is_uncovered(shock: Shock, windows: [Window]) -> Bool {
+  every window in windows { shock.time < window.start or shock.time >= window.end }
+}
+
+spec fn listed_shocks(events: [Event], outside: [Shock]) -> [Shock] {
+  events.flat_map(event => event.shocks) + outside
+}
+
+// All the rules for one region, whose shocks these are.
+spec fn is_settled(region: Region, shocks: [Shock], terms: Terms) -> Bool {
+  windows = region.events.map(event => event.window)
+  amounts = region.amounts
+  are_allowed(windows, shocks, terms)
+    and is_permutation(listed_shocks(region.events, region.outside), shocks)
+    and (every event in region.events {
+      is_right_event(event, shocks, terms) and event.amounts.recovered > 0
+    })
+    and (every shock in region.outside { is_uncovered(shock, windows) })
+    and amounts.loss == total_loss(shocks)
+    and amounts.recovered == region.events.sum(event => event.amounts.recovered)
+    and amounts.recovered + amounts.retained == amounts.loss
+    and amounts.recovered >= region.simple_recovery
+    and every rivals: List<Window> {
+      if are_allowed(rivals, shocks, terms) {
+        total_paid(rivals, shocks, terms) <= amounts.recovered
+      }
+    }
+}
+
+fn event_in(window: Window, timeline: Timeline, terms: Terms) -> Event {
+  claim result.window == window and is_right_event(result, timeline.shocks, terms)
+
+  loss = timeline.loss_in(window)
+  recovered = terms.recovery(loss)
+  amounts = Amounts { loss, recovered, retained: loss - recovered }
+  Event { window, shocks: timeline.shocks_in(window), amounts }
+}
+
+// Returns an event for each window, and the shocks in the gaps before, between and after them.
+fn divide(windows: [Window], timeline: Timeline, terms: Terms) -> (List<Event>, List<Shock>) {
+  proved require are_allowed(windows, timeline.shocks, terms)
+  claim result.0.map(event => event.window) == windows
+  claim every event in result.0 { is_right_event(event, timeline.shocks, terms) }
+  claim every shock in result.1 { is_uncovered(shock, windows) }
+  claim is_permutation(listed_shocks(result.0, result.1), timeline.shocks)
+  claim result.0.sum(event => event.amounts.loss) + total_loss(result.1)
+    == total_loss(timeline.shocks)
+
+  var events = List<Event>(), outside = List<Shock>(), gap_start: Size = 0
+  for at, window in windows {
+    invariant gap_start == if at == 0 { 0 } else { timeline.count_before(windows[at - 1].end) }
+    invariant events.map(event => event.window) == windows[..at]
+    invariant every event in events { is_right_event(event, timeline.shocks, terms) }
+    invariant every shock in outside { is_uncovered(shock, windows) }
+    invariant is_permutation(listed_shocks(events, outside), timeline.shocks[..gap_start])
+    invariant events.sum(event => event.amounts.loss) + total_loss(outside)
+      == total_loss(timeline.shocks[..gap_start])
+
     outside.extend(timeline.shocks[gap_start..timeline.count_before(window.start)])
+    events.push(event_in(window, timeline, terms))
     gap_start = timeline.count_before(window.end)
   }
 
   outside.extend(timeline.shocks[gap_start..])
-  outside
+  (events, outside)
+}
+
+fn total_recovery(windows: [Window], timeline: Timeline, terms: Terms) -> Cents {
+  claim result == total_paid(windows, timeline.shocks, terms)
+
+  var total: Cents = 0
+  for at, window in windows {
+    invariant total == total_paid(windows[..at], timeline.shocks, terms)
+
+    total += terms.recovery(timeline.loss_in(window))
+  }
+
+  total
 }
 
 fn settle_region(name: Str, shocks: [Shock], terms: Terms) -> Region {
+  claim result.name == name and is_settled(result, shocks, terms)
+
   timeline = Timeline(shocks)
   windows = placement.best_windows(timeline, terms)
-  events = windows.map(window => event_in(window, timeline, terms))
-  outside = shocks_outside(windows, timeline)
+  (events, outside) = divide(windows, timeline, terms)
+  proof events_add_up(events, timeline.shocks, terms)
   amounts = Amounts {
     loss: shocks.sum(shock => shock.loss),
     recovered: events.sum(event => event.amounts.recovered),
     retained: events.sum(event => event.amounts.retained) + outside.sum(shock => shock.loss),
   }
 
-  simple_windows = placement.simple_windows(timeline, terms)
-  simple_recovery = simple_windows.sum(window => terms.recovery(timeline.loss_in(window)))
+  simple_recovery = total_recovery(placement.simple_windows(timeline, terms), timeline, terms)
+  prove amounts.recovered == total_paid(windows, timeline.shocks, terms)
+  prove amounts.recovered >= simple_recovery
+  prove amounts.recovered + amounts.retained == amounts.loss
+  proof order_is_ignored(timeline.shocks, shocks, terms)
   Region { name, events, outside, amounts, simple_recovery }
 }
 
 // Settles each region by itself, and lists them in the order in which they first appear. The losses
 // have to add up to an amount that fits in Cents.
 pub fn settle(shocks: [Shock], terms: Terms) -> Settlement {
+  // **One region each.** Every shock's region is listed, and none is listed twice.
+  claim every shock in shocks { result.regions.any(region => region.name == shock.region) }
+  claim every j in 0..result.regions.size {
+    every i in 0..j { result.regions[i].name != result.regions[j].name }
+  }
+
+  // **Settled regions.** Each region keeps the rules, on its own shocks and no others.
+  claim every region in result.regions {
+    is_settled(region, shocks.filter(shock => shock.region == region.name), terms)
+  }
+
+  // **Cents add up.** Recovered and retained cents add up to the total loss.
+  claim result.amounts.loss == total_loss(shocks)
+  claim result.amounts.recovered == result.regions.sum(region => region.amounts.recovered)
+  claim result.amounts.recovered + result.amounts.retained == total_loss(shocks)
+
+  // **No worse than simple.** The chosen windows recover at least what the simple ones would.
+  claim result.amounts.recovered >= result.simple_recovery
+
   groups = shocks.group_by(shock => shock.region)
   regions = groups.map((name, group) => settle_region(name, group, terms))
+  proof regions_add_up(regions)
+  proof sum_by_groups(shocks, shock => shock.region, groups, shock => shock.loss)
+  prove regions.map(region => region.amounts.loss)
+    == groups.entry_list().map(entry => total_loss(entry.value))
   amounts = Amounts {
     loss: regions.sum(region => region.amounts.loss),
     recovered: regions.sum(region => region.amounts.recovered),

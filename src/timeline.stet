@@ -59,6 +59,18 @@ pub fn Timeline.loss_in(self, window: Window) -> Cents {
   @total_before(window.end) - @total_before(window.start)
 }
 
+pub fn Timeline.shocks_in(self, window: Window) -> [Shock] {
+  require window.start <= window.end
+  claim total_loss(result) == loss_between(@shocks, window.start, window.end)
+
+  first = @count_before(window.start)
+  stop = @count_before(window.end)
+  proof loss_of_prefix(@shocks, window.start, first)
+  proof loss_of_prefix(@shocks, window.end, stop)
+  proof loss_splits(@shocks, window.start, window.end)
+  @shocks[first..stop]
+}
+
 // Returns the time of the shock that takes the loss since `start` over `limit`, if one does.
 pub fn Timeline.time_of_excess(self, start: Moment, limit: Cents) -> ShockTime? {
   claim if result is some(time) {
