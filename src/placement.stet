@@ -2,8 +2,8 @@
 part proofs/placement
 
 import ./contract {
-  Cents, Shock, ShockTime, Terms, Window, are_allowed, has_allowed_length, is_allowed,
-  never_overlap, paid_for, total_paid,
+  Cents, Shock, ShockTime, Terms, Window, are_allowed, has_allowed_length, is_allowed, paid_for,
+  total_paid,
 }
 import ./timeline { Timeline, loss_before, loss_splits }
 
@@ -13,8 +13,6 @@ pub fn simple_windows(timeline: Timeline, terms: Terms) -> List<Window> {
 
   var windows = List<Window>()
   for shock in timeline.shocks {
-    invariant are_allowed(windows, timeline.shocks, terms)
-
     if windows.last() is some(last) and shock.time < last.end { continue }
     windows.push(terms.full_window(shock.time))
   }
@@ -43,9 +41,7 @@ fn best_from(plans: [Plan], moment: Moment) -> Plan? {
 
   claim if result is none { best_total(plans, moment) == 0 }
 
-  count = count_from(plans, moment)
-  proof best_total_at(plans, moment, count)
-  plans.get(count - 1)
+  plans.get(count_from(plans, moment) - 1)
 }
 
 fn most_from(plans: [Plan], moment: Moment) -> Cents {
@@ -80,9 +76,9 @@ fn window_until(moment: Moment, start: ShockTime, plans: [Plan], terms: Terms) -
 // that goes over the ceiling.
 fn best_plan_at(start: ShockTime, plans: [Plan], timeline: Timeline, terms: Terms) -> Plan {
   proved require are_sound(plans, timeline.shocks, terms), open_after(plans, start)
+  proved require are_unbeaten(plans, start + 1us, timeline.shocks, terms)
   claim result.window.start == start and has_allowed_length(result.window, terms)
   claim result.total == worth(result.window, plans, timeline.shocks, terms)
-  proved require are_unbeaten(plans, start + 1us, timeline.shocks, terms)
   claim every rival: Window {
     if rival.start == start and has_allowed_length(rival, terms) {
       worth(rival, plans, timeline.shocks, terms) <= max(result.total, best_total(plans, start))
@@ -141,14 +137,16 @@ fn find_plans(timeline: Timeline, terms: Terms) -> List<Plan> {
 
   var plans = List<Plan>()
   var next: ShockTime? = timeline.shocks.last()?.time
-  proof if next is some(last) { nothing_after_last_shock(last, timeline.shocks, terms) }
   while next is some(start) {
+    // The plans so far can all be recovered.
+    invariant are_sound(plans, timeline.shocks, terms)
+
+    // No window that opens after `next` beats them.
     invariant if next is some(moment) { are_unbeaten(plans, moment + 1us, timeline.shocks, terms) }
     invariant if next is none {
       every shock in timeline.shocks { are_unbeaten(plans, shock.time, timeline.shocks, terms) }
     }
 
-    invariant are_sound(plans, timeline.shocks, terms)
     invariant if next is some(moment) {
       open_after(plans, moment) and any shock in timeline.shocks { shock.time <= moment }
     }
@@ -160,7 +158,6 @@ fn find_plans(timeline: Timeline, terms: Terms) -> List<Plan> {
       plans.push(plan)
     }
 
-    prove are_unbeaten(plans, start, timeline.shocks, terms)
     next = previous_start(start, plans, timeline, terms)
     proof if next is some(previous) {
       gap_is_unbeaten(previous, start, plans, timeline.shocks, terms)
@@ -197,8 +194,6 @@ pub fn best_windows(timeline: Timeline, terms: Terms) -> List<Window> {
   var windows = List<Window>(), next = plans.last()
   while next is some(plan) {
     invariant total_paid(windows, timeline.shocks, terms) + (next?.total else 0) == most
-    invariant are_allowed(windows, timeline.shocks, terms)
-    invariant every window in windows { paid_for(window, timeline.shocks, terms) > 0 }
     invariant if next is some(first) {
       plans.has(first) and every window in windows { window.end <= first.window.start }
     }

@@ -22,12 +22,7 @@ pub fn Timeline.new(unsorted: [Shock]) -> Timeline {
 
   shocks = unsorted.sorted_by(shock => shock.time)
   var totals: List<Cents> = [0]
-  for at, shock in shocks {
-    invariant totals.size == at + 1
-    invariant every n in 0..totals.size { totals[n] == total_loss(shocks[..n]) }
-
-    totals.push(totals[at] + shock.loss)
-  }
+  for at, shock in shocks { totals.push(totals[at] + shock.loss) }
 
   Timeline { shocks, totals }
 }
@@ -46,16 +41,13 @@ pub fn Timeline.has_shock_at(self, moment: Moment) -> Bool {
 fn Timeline.total_before(self, moment: Moment) -> Cents {
   claim result == loss_before(@shocks, moment)
 
-  count = @count_before(moment)
-  proof loss_of_prefix(@shocks, moment, count)
-  @totals[count]
+  @totals[@count_before(moment)]
 }
 
 pub fn Timeline.loss_in(self, window: Window) -> Cents {
   require window.start <= window.end
   claim result == loss_between(@shocks, window.start, window.end)
 
-  proof loss_splits(@shocks, window.start, window.end)
   @total_before(window.end) - @total_before(window.start)
 }
 
@@ -66,8 +58,6 @@ pub fn Timeline.shocks_in(self, window: Window) -> [Shock] {
   first = @count_before(window.start)
   stop = @count_before(window.end)
   proof loss_of_prefix(@shocks, window.start, first)
-  proof loss_of_prefix(@shocks, window.end, stop)
-  proof loss_splits(@shocks, window.start, window.end)
   @shocks[first..stop]
 }
 

@@ -37,12 +37,6 @@ spec fn are_sound(plans: [Plan], shocks: [Shock], terms: Terms) -> Bool {
   are_ordered(plans) and every plan in plans { is_sound(plan, plans, shocks, terms) }
 }
 
-proof fn best_total_at(plans: [Plan], moment: Moment, count: Int) {
-  require 0 <= count <= plans.size
-  require every i in 0..plans.size { (i < count) == (plans[i].window.start >= moment) }
-  claim best_total(plans, moment) == if count == 0 { 0 } else { plans[count - 1].total }
-}
-
 proof fn best_total_covers(plans: [Plan], moment: Moment) {
   about best_total(plans, moment)
 
@@ -83,11 +77,6 @@ spec fn is_gap(early: Moment, late: Moment, plans: [Plan], shocks: [Shock], term
   }
 }
 
-proof fn nothing_after_last_shock(last: ShockTime, shocks: [Shock], terms: Terms) {
-  require every shock in shocks { shock.time <= last }
-  claim are_unbeaten([], last + 1us, shocks, terms)
-}
-
 proof fn push_is_unbeaten(plans: [Plan], plan: Plan, shocks: [Shock], terms: Terms) {
   require are_unbeaten(plans, plan.window.start + 1us, shocks, terms)
   require every rival: Window {
@@ -102,11 +91,6 @@ proof fn push_is_unbeaten(plans: [Plan], plan: Plan, shocks: [Shock], terms: Ter
 proof fn best_total_is_level(plans: [Plan], early: Moment, late: Moment) {
   require early <= late, every plan in plans { not (early <= plan.window.start < late) }
   claim best_total(plans, early) == best_total(plans, late)
-}
-
-proof fn loss_is_level(shocks: [Shock], early: Moment, late: Moment) {
-  require early <= late, every shock in shocks { not (early <= shock.time < late) }
-  claim loss_before(shocks, early) == loss_before(shocks, late)
 }
 
 // A window that opens in a gap loses nothing by sliding to the gap's end.
@@ -124,20 +108,11 @@ proof fn slide(
   require early < window.start < late, has_allowed_length(window, terms)
   claim worth(window, plans, shocks, terms) <= best_total(plans, window.start)
 
-  loss_is_level(shocks, window.start, late)
-  loss_splits(shocks, window.start, window.end)
   if not terms.allows_short {
     slid = Window { start: late, end: late + terms.length() }
     best_total_is_level(plans, window.end, slid.end)
-    loss_splits(shocks, window.end, slid.end)
-    loss_splits(shocks, late, slid.end)
-    prove worth(slid, plans, shocks, terms) <= best_total(plans, late)
   } else if window.end > late {
     loss_splits(shocks, late, window.end)
-    prove worth(Window { start: late, end: window.end }, plans, shocks, terms)
-      <= best_total(plans, late)
-  } else {
-    loss_splits(shocks, window.end, late)
   }
 }
 
@@ -184,7 +159,6 @@ proof fn delay_costs_at_most_the_loss(
     <= best_total(plans, late) + loss_before(shocks, late)
   decreases (late - early).micros()
 
-  loss_splits(shocks, early, late)
   best_total_is_reached(plans, early)
   if plans.find_where(plan => plan.window.start >= early and plan.total == best_total(plans, early))
       is some(at) {
@@ -195,7 +169,6 @@ proof fn delay_costs_at_most_the_loss(
     if window.end <= late {
       delay_costs_at_most_the_loss(window.end, late, plans, shocks, terms)
     } else if window.start < late {
-      loss_splits(shocks, window.start, late)
       loss_splits(shocks, late, window.end)
       prove worth(Window { start: late, end: window.end }, plans, shocks, terms)
         <= best_total(plans, late)
@@ -215,9 +188,6 @@ proof fn grow(window: Window, end: Moment, plans: [Plan], shocks: [Shock], terms
   )
 
   delay_costs_at_most_the_loss(window.end, end, plans, shocks, terms)
-  loss_splits(shocks, window.start, window.end)
-  loss_splits(shocks, window.start, end)
-  loss_splits(shocks, window.end, end)
 }
 
 // If the shocks from `start` on never go over the ceiling, the full window is the best.
@@ -238,6 +208,7 @@ proof fn shorter_windows_lose(start: ShockTime, plans: [Plan], shocks: [Shock], 
   }
 }
 
+// No window from `start` beats both cuts at the shock that goes over the ceiling.
 proof fn cuts_suffice(
   start: ShockTime,
   excess: ShockTime,
@@ -266,9 +237,7 @@ proof fn cuts_suffice(
     loss_splits(shocks, start, rival.end)
     if rival.end <= excess {
       end = min(excess, early_cut.end)
-      loss_splits(shocks, end, excess)
       grow(rival, end, plans, shocks, terms)
-      loss_splits(shocks, start, end)
       loss_splits(shocks, end, early_cut.end)
       loss_splits(shocks, start, early_cut.end)
     } else {
@@ -297,8 +266,6 @@ proof fn rivals_are_bounded(rivals: [Window], plans: [Plan], shocks: [Shock], te
   require every shock in shocks { are_unbeaten(plans, shock.time, shocks, terms) }
   claim total_paid(rivals, shocks, terms) <= best_total(plans, rivals[0].start)
 
-  prove worth(rivals[0], plans, shocks, terms) <= best_total(plans, rivals[0].start)
-
   if rivals.size > 1 { rivals_are_bounded(rivals[1..], plans, shocks, terms) }
 }
 
@@ -307,8 +274,5 @@ proof fn no_rivals_pay_more(rivals: [Window], plans: [Plan], shocks: [Shock], te
   require every shock in shocks { are_unbeaten(plans, shock.time, shocks, terms) }
   claim total_paid(rivals, shocks, terms) <= (plans.last()?.total else 0)
 
-  if rivals.size > 0 {
-    rivals_are_bounded(rivals, plans, shocks, terms)
-    best_total_is_reached(plans, rivals[0].start)
-  }
+  if rivals.size > 0 { rivals_are_bounded(rivals, plans, shocks, terms) }
 }
