@@ -13,3 +13,15 @@
 4. No other windows that the contract allows would recover more.
 5. The chosen windows never recover less than simply starting at the first shock.
 6. Recovered and retained cents add up to the total loss.
+
+## Other rules
+- A window that would recover nothing isn't an event, and its losses are left outside.
+- Where windows recover the same, the one that opens at the earlier shock is chosen. A window opens between shocks only where that recovers more. The number of events isn't minimized.
+- A short window closes exactly where the next one opens. Where two cuts recover the same, the later is chosen.
+- Every row is a loss of its own, even if it's the same as another. Rows at one instant in one region are never split between events.
+- A shock with no loss is still a shock, so it can be its region's first.
+- Times are kept to the microsecond, and any finer digits are dropped. Reports give them in UTC.
+- Regions are reported in the order in which they first appear, under their first spelling.
+- One bad row refuses the whole input, with its line number. A header with no rows gives a report of zeros, but an empty input is refused.
+- A fraction of a cent is refused, and never rounded.
+- A total loss over 92,233,720,368,547,758.07 is refused, and so is a shock whose window would close after the year 9999.
