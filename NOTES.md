@@ -16,7 +16,7 @@
 
 ## Other rules
 - A window that would recover nothing isn't an event, and its losses are left outside.
-- Where windows recover the same, the one that opens at the earlier shock is chosen. A window opens between shocks only where that recovers more. The number of events isn't minimized.
+- Where windows recover the same, the one that opens at the earlier shock is chosen. A window opens between shocks only where opening it later would recover less. The number of events isn't minimized.
 - A short window closes exactly where the next one opens. Where two cuts recover the same, the later is chosen.
 - Every row is a loss of its own, even if it's the same as another. Rows at one instant in one region are never split between events.
 - A shock with no loss is still a shock, so it can be its region's first.
