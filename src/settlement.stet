@@ -154,7 +154,13 @@ pub fn settle(shocks: [Shock], terms: Terms) -> Settlement {
 
   groups = shocks.group_by(shock => shock.region)
   regions = groups.map((name, group) => settle_region(name, group, terms))
-  proof regions_add_up(regions)
+
+  // What holds of each region holds of the totals. The prover is slow to see that by itself.
+  proof {
+    regions_add_up(regions)
+    gains_add_up(regions)
+  }
+
   proof sum_by_groups(shocks, shock => shock.region, groups, shock => shock.loss)
   prove regions.map(region => region.amounts.loss)
     == groups.entry_list().map(entry => total_loss(entry.value))

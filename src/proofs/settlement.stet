@@ -34,3 +34,9 @@ proof fn regions_add_up(regions: [Region]) {
       + regions.sum(region => region.amounts.retained)
     == regions.sum(region => region.amounts.loss)
 }
+
+proof fn gains_add_up(regions: [Region]) {
+  require every region in regions { region.amounts.recovered >= region.simple_recovery }
+  claim regions.sum(region => region.amounts.recovered)
+    >= regions.sum(region => region.simple_recovery)
+}
