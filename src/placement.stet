@@ -152,11 +152,7 @@ fn find_plans(timeline: Timeline, terms: Terms) -> List<Plan> {
     }
 
     plan = best_plan_at(start, plans, timeline, terms)
-    if is_worth_keeping(plan, plans, timeline) {
-      proof push_is_sound(plans, plan, timeline.shocks, terms)
-      proof push_is_unbeaten(plans, plan, timeline.shocks, terms)
-      plans.push(plan)
-    }
+    if is_worth_keeping(plan, plans, timeline) { plans.push(plan) }
 
     next = previous_start(start, plans, timeline, terms)
     proof if next is some(previous) {

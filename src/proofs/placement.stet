@@ -55,12 +55,6 @@ proof fn best_total_falls(plans: [Plan], early: Moment, late: Moment) {
   claim best_total(plans, early) >= best_total(plans, late)
 }
 
-proof fn push_is_sound(plans: [Plan], plan: Plan, shocks: [Shock], terms: Terms) {
-  require are_sound(plans, shocks, terms), is_sound(plan, plans, shocks, terms)
-  require open_after(plans, plan.window.start), plan.total >= best_total(plans, plan.window.start)
-  claim are_sound(plans + [plan], shocks, terms)
-}
-
 // No window that opens at `from` or later does better than the plans do from its start.
 spec fn are_unbeaten(plans: [Plan], from: Moment, shocks: [Shock], terms: Terms) -> Bool {
   every window: Window {
@@ -75,17 +69,6 @@ spec fn is_gap(early: Moment, late: Moment, plans: [Plan], shocks: [Shock], term
   (every shock in shocks { not (early < shock.time < late) }) and every plan in plans {
     not (early + terms.length() < plan.window.start < late + terms.length())
   }
-}
-
-proof fn push_is_unbeaten(plans: [Plan], plan: Plan, shocks: [Shock], terms: Terms) {
-  require are_unbeaten(plans, plan.window.start + 1us, shocks, terms)
-  require every rival: Window {
-    if rival.start == plan.window.start and has_allowed_length(rival, terms) {
-      worth(rival, plans, shocks, terms) <= plan.total
-    }
-  }
-
-  claim are_unbeaten(plans + [plan], plan.window.start, shocks, terms)
 }
 
 proof fn best_total_is_level(plans: [Plan], early: Moment, late: Moment) {
@@ -170,8 +153,6 @@ proof fn delay_costs_at_most_the_loss(
       delay_costs_at_most_the_loss(window.end, late, plans, shocks, terms)
     } else if window.start < late {
       loss_splits(shocks, late, window.end)
-      prove worth(Window { start: late, end: window.end }, plans, shocks, terms)
-        <= best_total(plans, late)
     }
   }
 }
@@ -234,7 +215,6 @@ proof fn cuts_suffice(
       )
     }
   } by {
-    loss_splits(shocks, start, rival.end)
     if rival.end <= excess {
       end = min(excess, early_cut.end)
       grow(rival, end, plans, shocks, terms)
