@@ -50,6 +50,10 @@ pub spec fn total_paid(windows: [Window], shocks: [Shock], terms: Terms) -> Int 
   windows.sum(window => paid_for(window, shocks, terms))
 }
 
+pub spec fn is_full(window: Window, terms: Terms) -> Bool {
+  (window.end - window.start).micros() == terms.hours * 3_600_000_000
+}
+
 pub spec fn has_allowed_length(window: Window, terms: Terms) -> Bool {
   length = (window.end - window.start).micros()
   full = terms.hours * 3_600_000_000
@@ -71,6 +75,20 @@ pub spec fn never_overlap(windows: [Window]) -> Bool {
 // Says whether the contract allows these windows, listed in order of time, for one region's shocks.
 pub spec fn are_allowed(windows: [Window], shocks: [Shock], terms: Terms) -> Bool {
   never_overlap(windows) and every window in windows { is_allowed(window, shocks, terms) }
+}
+
+pub spec fn is_at_shock(moment: Moment, shocks: [Shock]) -> Bool {
+  any shock in shocks { shock.time == moment }
+}
+
+// These are the windows of simply starting at the first shock: each opens at a shock and runs for
+// the full hours, none overlap, and no shock is left outside.
+pub spec fn are_simple(windows: [Window], shocks: [Shock], terms: Terms) -> Bool {
+  never_overlap(windows)
+    and (every window in windows { is_at_shock(window.start, shocks) and is_full(window, terms) })
+    and every shock in shocks {
+      any window in windows { window.start <= shock.time < window.end }
+    }
 }
 
 test "an event pays the loss above the deductible, up to the ceiling" {

@@ -2,22 +2,34 @@
 part proofs/placement
 
 import ./contract {
-  Cents, Shock, ShockTime, Terms, Window, are_allowed, has_allowed_length, is_allowed, paid_for,
-  total_paid,
+  Cents, Shock, ShockTime, Terms, Window, are_allowed, are_simple, has_allowed_length, is_allowed,
+  paid_for, total_paid,
 }
 import ./timeline { Timeline, loss_before, loss_splits }
 
 // The simple way: open a window at the first shock, and then at each shock that isn't yet covered.
 pub fn simple_windows(timeline: Timeline, terms: Terms) -> List<Window> {
+  claim are_simple(result, timeline.shocks, terms)
   claim are_allowed(result, timeline.shocks, terms)
 
   var windows = List<Window>()
-  for shock in timeline.shocks {
+  for at, shock in timeline.shocks {
+    invariant are_simple(windows, timeline.shocks[..at], terms)
+
     if windows.last() is some(last) and shock.time < last.end { continue }
     windows.push(terms.full_window(shock.time))
   }
 
   windows
+}
+
+// **One simple way.** Only one list of windows fits the description of starting at the first shock.
+pub proof fn simple_windows_are_unique(a: [Window], b: [Window], shocks: [Shock], terms: Terms) {
+  require are_simple(a, shocks, terms), are_simple(b, shocks, terms)
+  claim a == b
+
+  simple_windows_agree(a, b, a.size, shocks, terms)
+  simple_windows_agree(b, a, b.size, shocks, terms)
 }
 
 // A window that's worth opening. `total` is what it recovers, with the best windows after it.

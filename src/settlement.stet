@@ -2,7 +2,8 @@
 part proofs/settlement
 
 import ./contract {
-  Cents, Shock, Terms, Window, are_allowed, loss_between, paid_for, payment, total_loss, total_paid,
+  Cents, Shock, Terms, Window, are_allowed, are_simple, loss_between, paid_for, payment, total_loss,
+  total_paid,
 }
 import ./placement
 import ./timeline { Timeline }
@@ -41,6 +42,13 @@ spec fn listed_shocks(events: [Event], outside: [Shock]) -> [Shock] {
   events.flat_map(event => event.shocks) + outside
 }
 
+// `cents` is what starting at the first shock recovers.
+spec fn is_simple_recovery(cents: Int, shocks: [Shock], terms: Terms) -> Bool {
+  any windows: List<Window> {
+    are_simple(windows, shocks, terms) and cents == total_paid(windows, shocks, terms)
+  }
+}
+
 // All the rules for one region, whose shocks these are.
 spec fn is_settled(region: Region, shocks: [Shock], terms: Terms) -> Bool {
   windows = region.events.map(event => event.window)
@@ -54,6 +62,7 @@ spec fn is_settled(region: Region, shocks: [Shock], terms: Terms) -> Bool {
     and amounts.loss == total_loss(shocks)
     and amounts.recovered == region.events.sum(event => event.amounts.recovered)
     and amounts.recovered + amounts.retained == amounts.loss
+    and is_simple_recovery(region.simple_recovery, shocks, terms)
     and amounts.recovered >= region.simple_recovery
     and every rivals: List<Window> {
       if are_allowed(rivals, shocks, terms) {
@@ -150,6 +159,7 @@ pub fn settle(shocks: [Shock], terms: Terms) -> Settlement {
   claim result.amounts.recovered + result.amounts.retained == total_loss(shocks)
 
   // **No worse than simple.** The chosen windows recover at least what the simple ones would.
+  claim result.simple_recovery == result.regions.sum(region => region.simple_recovery)
   claim result.amounts.recovered >= result.simple_recovery
 
   groups = shocks.group_by(shock => shock.region)

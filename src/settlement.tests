@@ -35,6 +35,13 @@ test "the largest total loss doesn't overflow" {
 type Place = north | south
 type SmallHours = Int where 1 <= it <= 6
 
+fn shocks_in_places(rows: [(Place, Hour, SmallLoss)]) -> List<Shock> {
+  List.filled_by(rows.size, at => {
+    (place, hour, loss) = rows[at]
+    Shock { line: at, time: at_hour(hour), region: place.name, loss }
+  })
+}
+
 test "each loss is counted once, the cents add up, and the simple way does no better" (
   rows: List<(Place, Hour, SmallLoss)>,
   length: SmallHours,
@@ -42,11 +49,7 @@ test "each loss is counted once, the cents add up, and the simple way does no be
   ceiling: SmallLoss,
   allows_short: Bool,
 ) {
-  shocks = List.filled_by(rows.size, at => {
-    (place, hour, loss) = rows[at]
-    Shock { line: at, time: at_hour(hour), region: place.name, loss }
-  })
-
+  shocks = shocks_in_places(rows)
   settled = settle(shocks, Terms { hours: length, deductible, ceiling, allows_short })
   var counted = List<Shock>(), recovered = 0
   for region in settled.regions {
@@ -65,4 +68,27 @@ test "each loss is counted once, the cents add up, and the simple way does no be
   loss = rows.sum(row => Int(row.2))
   expect counted.sorted_by(shock => shock.line) == shocks
   expect settled.amounts == Amounts { loss, recovered, retained: loss - recovered }
+}
+
+// Makes an event of the earliest shock that's left and all within its hours, until none is left.
+fn model_simple_recovery(rows: [(Place, Hour, SmallLoss)], terms: Terms) -> Int {
+  first = rows.map(row => row.1).min() else return 0
+  end = first + terms.hours
+  loss = rows.filter(row => row.1 < end).sum(row => Int(row.2))
+  (loss - terms.deductible).clamp(0, terms.ceiling)
+    + model_simple_recovery(rows.filter(row => row.1 >= end), terms)
+}
+
+test "the simple recovery is that of starting at each region's first shock" (
+  rows: List<(Place, Hour, SmallLoss)>,
+  length: SmallHours,
+  deductible: SmallLoss,
+  ceiling: SmallLoss,
+  allows_short: Bool,
+) {
+  terms = Terms { hours: length, deductible, ceiling, allows_short }
+  settled = settle(shocks_in_places(rows), terms)
+  expected = rows.group_by(row => row.0).map((_, own) => model_simple_recovery(own, terms))
+  expect settled.regions.map(region => Int(region.simple_recovery)) == expected
+  expect settled.simple_recovery == expected.sum()
 }

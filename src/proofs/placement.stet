@@ -256,3 +256,16 @@ proof fn no_rivals_pay_more(rivals: [Window], plans: [Plan], shocks: [Shock], te
 
   if rivals.size > 0 { rivals_are_bounded(rivals, plans, shocks, terms) }
 }
+
+proof fn simple_windows_agree(a: [Window], b: [Window], count: Int, shocks: [Shock], terms: Terms) {
+  require are_simple(a, shocks, terms), are_simple(b, shocks, terms), 0 <= count <= a.size
+  claim count <= b.size and every i in 0..count { a[i] == b[i] }
+  decreases count
+
+  if count > 0 {
+    at = count - 1
+    simple_windows_agree(a, b, at, shocks, terms)
+    prove at < b.size and b[at].start <= a[at].start
+    prove a[at].start <= b[at].start
+  }
+}

@@ -21,6 +21,10 @@ proof fn order_is_ignored(a: [Shock], b: [Shock], terms: Terms) {
   }
 
   claim every windows: List<Window> {
+    are_simple(windows, a, terms) == are_simple(windows, b, terms)
+  }
+
+  claim every windows: List<Window> {
     total_paid(windows, a, terms) == total_paid(windows, b, terms)
   }
 }
