@@ -16,6 +16,7 @@
 
 ## Other rules
 - A window that would recover nothing isn't an event, and its losses are left outside.
+- Ties are settled in order of time: where the first window opens, then where it closes, then where the next opens, and so on.
 - Where windows recover the same, the one that opens at the earlier shock is chosen. A window opens between shocks only where opening it later would recover less. The number of events isn't minimized.
 - A short window closes exactly where the next one opens. Where two cuts recover the same, the later is chosen.
 - Every row is a loss of its own, even if it's the same as another. Rows at one instant in one region are never split between events.

@@ -70,14 +70,22 @@ fn plan_with(window: Window, plans: [Plan], timeline: Timeline, terms: Terms) ->
   Plan { window, total: terms.recovery(timeline.loss_in(window)) + most_from(plans, window.end) }
 }
 
-// Returns the window from `start` that stays open until a plan opens at `moment` or later, or until
-// its hours are up.
+// Returns the last to open of the best plans from `moment` on.
+fn latest_best_from(plans: [Plan], moment: Moment) -> Plan? {
+  proved require are_ordered(plans)
+
+  best = try best_from(plans, moment)
+  plans[plans.partition_point(plan => plan.total < best.total)]
+}
+
+// Returns the longest window from `start` that leaves room for a best plan from `moment` on, or
+// the full one if its hours are up before that.
 fn window_until(moment: Moment, start: ShockTime, plans: [Plan], terms: Terms) -> Window {
   proved require are_ordered(plans), open_after(plans, start)
   claim lasts_until(result, moment, start, plans, terms)
 
   full = terms.full_window(start)
-  next = best_from(plans, moment) else return full
+  next = latest_best_from(plans, moment) else return full
   Window { start, end: min(next.window.start, full.end) }
 }
 

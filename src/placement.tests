@@ -37,6 +37,7 @@ const short = Terms { ..usual, allows_short: true }
 
 test "a short window closes where the next one opens, and a tie goes to the later cut" {
   expect best([(0, 60), (1, 5), (2, 60)], short) == [hours(0, 2), hours(2, 74)]
+  expect best([(0, 60), (1, 5), (2, 4), (3, 60)], short) == [hours(0, 3), hours(3, 75)]
 }
 
 test "the shock that goes over the ceiling is kept or passed on, whichever pays more" {
@@ -58,20 +59,55 @@ fn model_payment(rows: Rows, start: Moment, end: Moment, terms: Terms) -> Int {
   (loss - terms.deductible).clamp(0, terms.ceiling)
 }
 
-// Tries every window of whole hours from the first shock on, and returns the most that's recovered.
-fn model_most(rows: Rows, terms: Terms) -> Int {
-  first = rows.map(row => row.0).min() else return 0
+fn model_ends(start: Int, terms: Terms) -> List<Int> {
+  if terms.allows_short {
+    List.filled_by(terms.hours, at => start + at + 1)
+  } else {
+    [start + terms.hours]
+  }
+}
+
+// Tries every window of whole hours, and returns the most that's recovered from each hour on.
+fn model_most_by_hour(rows: Rows, terms: Terms) -> List<Int> {
   var most = List.filled(30, 0)
-  for start in reverse first..15 {
+  for start in reverse 0..15 {
     most[start] = most[start + 1]
-    shortest = if terms.allows_short { 1 } else { terms.hours }
-    for end in start + shortest..=start + terms.hours {
+    for end in model_ends(start, terms) {
       paid = model_payment(rows, at_hour(start), at_hour(end), terms)
       most[start] = max(most[start], paid + most[end])
     }
   }
 
-  most[first]
+  most
+}
+
+fn model_most(rows: Rows, terms: Terms) -> Int {
+  first = rows.map(row => row.0).min() else return 0
+  model_most_by_hour(rows, terms)[first]
+}
+
+// Lists every (start, end) that could be the next window of a best placement, and chooses among
+// them by the rules for ties in NOTES.md.
+fn model_windows(rows: Rows, terms: Terms) -> List<Window> {
+  most = model_most_by_hour(rows, terms)
+  var windows = List<Window>(), from: Int = rows.map(row => row.0).min() else return []
+  while most[from] > 0 {
+    var tied = List<(Int, Int)>()
+    for start in from..15 {
+      for end in model_ends(start, terms) {
+        paid = model_payment(rows, at_hour(start), at_hour(end), terms)
+        if paid > 0 and paid + most[end] == most[from] { tied.push((start, end)) }
+      }
+    }
+
+    at_shock = tied.first_where(((start, _)) => rows.any(row => row.0 == start))
+    (opens, _) = at_shock else tied[tied.size - 1]
+    (_, closes) = tied.last_where(((start, _)) => start == opens) else panic("it's listed")
+    windows.push(hours(opens, closes))
+    from = closes
+  }
+
+  windows
 }
 
 test "the windows are allowed, all pay, and recover as much as a plain search finds" (
@@ -94,4 +130,30 @@ test "the windows are allowed, all pay, and recover as much as a plain search fi
   payments = windows.map(window => model_payment(rows, window.start, window.end, terms))
   expect payments.all(paid => paid > 0)
   expect payments.sum() == model_most(rows, terms)
+}
+
+test "ties are broken as a plain search breaks them" (
+  rows: Rows,
+  length: SmallHours,
+  deductible: SmallLoss,
+  ceiling: SmallLoss,
+  allows_short: Bool,
+) {
+  terms = Terms { hours: length, deductible, ceiling, allows_short }
+  expect best(widened(rows), terms) == model_windows(rows, terms)
+}
+
+// Each hour has no shock, or one that loses nothing, just the deductible, enough to pay, or enough
+// to go over the ceiling.
+test "ties are broken rightly in every sequence of five hours" {
+  losses: List<SmallLoss> = [0, 1, 2, 4]
+  terms = Terms { hours: each(2, 4), deductible: 1, ceiling: 2, allows_short: each(false, true) }
+  var sequences: List<Rows> = [[]]
+  for hour in 0..5 {
+    sequences += sequences.flat_map(rows => losses.map(loss => rows + [(hour, loss)]))
+  }
+
+  for rows in sequences {
+    expect best(widened(rows), terms) == model_windows(rows, terms)
+  }
 }
