@@ -91,6 +91,45 @@ pub spec fn are_simple(windows: [Window], shocks: [Shock], terms: Terms) -> Bool
     }
 }
 
+// The contract allows these windows, each of them pays, and no allowed windows recover more.
+pub spec fn are_best(windows: [Window], shocks: [Shock], terms: Terms) -> Bool {
+  are_allowed(windows, shocks, terms)
+    and (every window in windows { paid_for(window, shocks, terms) > 0 })
+    and every rivals: List<Window> {
+      if are_allowed(rivals, shocks, terms) {
+        total_paid(rivals, shocks, terms) <= total_paid(windows, shocks, terms)
+      }
+    }
+}
+
+// Of two windows, the earlier wins if it opens at a shock, and otherwise the later does. If they
+// open together, the one that closes later wins.
+pub spec fn wins_tie(window: Window, rival: Window, shocks: [Shock]) -> Bool {
+  if window.start == rival.start { return window.end > rival.end }
+  (window.start < rival.start) == is_at_shock(min(window.start, rival.start), shocks)
+}
+
+// The two lists are the same, or `windows` wins the tie where they first differ.
+pub spec fn are_preferred(windows: [Window], rivals: [Window], shocks: [Shock]) -> Bool {
+  if windows.size == 0 or rivals.size == 0 { return windows.size == rivals.size }
+  if windows[0] != rivals[0] { return wins_tie(windows[0], rivals[0], shocks) }
+  are_preferred(windows[1..], rivals[1..], shocks)
+}
+
+// These windows recover the most, and are preferred to all others that do.
+pub spec fn are_chosen(windows: [Window], shocks: [Shock], terms: Terms) -> Bool {
+  are_best(windows, shocks, terms) and every rivals: List<Window> {
+    if are_best(rivals, shocks, terms) { are_preferred(windows, rivals, shocks) }
+  }
+}
+
+// A window that's cut short closes exactly where the next one opens.
+pub spec fn are_cut_only_by_next(windows: [Window], terms: Terms) -> Bool {
+  every at, window in windows {
+    is_full(window, terms) or (at + 1 < windows.size and windows[at + 1].start == window.end)
+  }
+}
+
 test "an event pays the loss above the deductible, up to the ceiling" {
   terms = Terms { hours: 72, deductible: 10, ceiling: 50 }
   losses: List<Cents> = [0, 10, 11, 59, 60, 61, Int.max_value()]

@@ -1,9 +1,10 @@
 // Chooses one region's windows.
-part proofs/placement
+part proofs/placement, proofs/ties
 
 import ./contract {
-  Cents, Shock, ShockTime, Terms, Window, are_allowed, are_simple, has_allowed_length, is_allowed,
-  paid_for, total_paid,
+  Cents, Shock, ShockTime, Terms, Window, are_allowed, are_best, are_chosen, are_cut_only_by_next,
+  are_preferred, are_simple, has_allowed_length, is_allowed, is_at_shock, is_full, paid_for,
+  total_paid, wins_tie,
 }
 import ./timeline { Timeline, loss_before, loss_splits }
 
@@ -51,6 +52,7 @@ fn best_from(plans: [Plan], moment: Moment) -> Plan? {
     plans.has(plan) and plan.window.start >= moment and plan.total == best_total(plans, moment)
   }
 
+  claim if result is some(plan) { is_next(plan.window, moment, plans) }
   claim if result is none { best_total(plans, moment) == 0 }
 
   plans.get(count_from(plans, moment) - 1)
@@ -73,6 +75,13 @@ fn plan_with(window: Window, plans: [Plan], timeline: Timeline, terms: Terms) ->
 // Returns the last to open of the best plans from `moment` on.
 fn latest_best_from(plans: [Plan], moment: Moment) -> Plan? {
   proved require are_ordered(plans)
+  claim if result is some(plan) {
+    plans.has(plan)
+      and plan.window.start >= moment
+      and best_total(plans, plan.window.start + 1us) < plan.total == best_total(plans, moment)
+  }
+
+  claim if result is none { best_total(plans, moment) == 0 }
 
   best = try best_from(plans, moment)
   plans[plans.partition_point(plan => plan.total < best.total)]
@@ -83,6 +92,7 @@ fn latest_best_from(plans: [Plan], moment: Moment) -> Plan? {
 fn window_until(moment: Moment, start: ShockTime, plans: [Plan], terms: Terms) -> Window {
   proved require are_ordered(plans), open_after(plans, start)
   claim lasts_until(result, moment, start, plans, terms)
+  claim is_full(result, terms) or best_total(plans, result.end + 1us) < best_total(plans, moment)
 
   full = terms.full_window(start)
   next = latest_best_from(plans, moment) else return full
@@ -100,10 +110,12 @@ fn best_plan_at(start: ShockTime, plans: [Plan], timeline: Timeline, terms: Term
   claim result.window.start == start and has_allowed_length(result.window, terms)
   claim result.total == worth(result.window, plans, timeline.shocks, terms)
   claim every rival: Window {
-    if rival.start == start and has_allowed_length(rival, terms) {
-      worth(rival, plans, timeline.shocks, terms) <= max(result.total, best_total(plans, start))
+    if rival.start == start and can_pay(rival, timeline.shocks, terms) {
+      worth(rival, plans, timeline.shocks, terms) <= result.total
     }
   }
+
+  claim closes_last(result, plans, timeline.shocks, terms)
 
   full = plan_with(terms.full_window(start), plans, timeline, terms)
   if not terms.allows_short { return full }
@@ -154,6 +166,8 @@ fn is_worth_keeping(plan: Plan, plans: [Plan], timeline: Timeline) -> Bool {
 fn find_plans(timeline: Timeline, terms: Terms) -> List<Plan> {
   claim are_sound(result, timeline.shocks, terms)
   claim every shock in timeline.shocks { are_unbeaten(result, shock.time, timeline.shocks, terms) }
+  claim break_ties(result, timeline.shocks, terms)
+  claim every shock in timeline.shocks { keeps_tie_at(shock.time, result, timeline.shocks, terms) }
 
   var plans = List<Plan>()
   var next: ShockTime? = timeline.shocks.last()?.time
@@ -171,8 +185,20 @@ fn find_plans(timeline: Timeline, terms: Terms) -> List<Plan> {
       open_after(plans, moment) and any shock in timeline.shocks { shock.time <= moment }
     }
 
+    // Each tie so far has gone the right way.
+    invariant break_ties(plans, timeline.shocks, terms)
+    invariant every shock in timeline.shocks {
+      (next is some(moment) and shock.time <= moment)
+        or keeps_tie_at(shock.time, plans, timeline.shocks, terms)
+    }
+
     plan = best_plan_at(start, plans, timeline, terms)
-    if is_worth_keeping(plan, plans, timeline) { plans.push(plan) }
+    if is_worth_keeping(plan, plans, timeline) {
+      proof keeping_breaks_ties(plan, plans, timeline.shocks, terms)
+      plans.push(plan)
+    } else {
+      proof dropping_loses_no_tie(plan, plans, timeline.shocks, terms)
+    }
 
     next = previous_start(start, plans, timeline, terms)
     proof if next is some(previous) {
@@ -197,6 +223,10 @@ pub fn best_windows(timeline: Timeline, terms: Terms) -> List<Window> {
     }
   }
 
+  // **Ties.** Of all the windows that recover as much, these are the ones that the rules prefer.
+  claim are_chosen(result, timeline.shocks, terms)
+  claim are_cut_only_by_next(result, terms)
+
   plans = find_plans(timeline, terms)
   spec most = plans.last()?.total else 0
   prove every rivals: List<Window> {
@@ -214,9 +244,19 @@ pub fn best_windows(timeline: Timeline, terms: Terms) -> List<Window> {
       plans.has(first) and every window in windows { window.end <= first.window.start }
     }
 
+    invariant follow(windows, plans)
+    invariant if windows.last() is some(last) {
+      next == best_from(plans, last.end)
+    } else {
+      next == plans.last()
+    }
+
     windows.push(plan.window)
     next = best_from(plans, plan.window.end)
   }
+
+  proof followers_are_chosen(windows, plans, timeline.shocks, terms)
+  proof followers_are_cut_by_next(windows, plans, timeline.shocks, terms)
 
   windows
 }

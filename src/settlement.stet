@@ -2,8 +2,8 @@
 part proofs/settlement
 
 import ./contract {
-  Cents, Shock, Terms, Window, are_allowed, are_simple, loss_between, paid_for, payment, total_loss,
-  total_paid,
+  Cents, Shock, Terms, Window, are_allowed, are_best, are_chosen, are_cut_only_by_next,
+  are_preferred, are_simple, is_at_shock, loss_between, paid_for, payment, total_loss, total_paid,
 }
 import ./placement
 import ./timeline { Timeline }
@@ -54,6 +54,8 @@ spec fn is_settled(region: Region, shocks: [Shock], terms: Terms) -> Bool {
   windows = region.events.map(event => event.window)
   amounts = region.amounts
   are_allowed(windows, shocks, terms)
+    and are_chosen(windows, shocks, terms)
+    and are_cut_only_by_next(windows, terms)
     and is_permutation(listed_shocks(region.events, region.outside), shocks)
     and (every event in region.events {
       is_right_event(event, shocks, terms) and event.amounts.recovered > 0
@@ -136,6 +138,7 @@ fn settle_region(name: Str, shocks: [Shock], terms: Terms) -> Region {
   // The simple windows are allowed too, so they're among the rivals that the best ones match.
   prove amounts.recovered == total_paid(windows, timeline.shocks, terms) >= simple_recovery
   proof order_is_ignored(timeline.shocks, shocks, terms)
+  proof choice_ignores_order(windows, timeline.shocks, shocks, terms)
   Region { name, events, outside, amounts, simple_recovery }
 }
 

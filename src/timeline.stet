@@ -1,5 +1,5 @@
 // One region's shocks in order of time, with running totals that give any window's loss quickly.
-import ./contract { Cents, Shock, ShockTime, Window, loss_between, total_loss }
+import ./contract { Cents, Shock, ShockTime, Window, is_at_shock, loss_between, total_loss }
 
 pub type Timeline { pub readonly shocks: List<Shock>, totals: List<Cents> }
   claim in_time_order(@shocks)
@@ -35,6 +35,8 @@ pub fn Timeline.count_before(self, moment: Moment) -> Size {
 }
 
 pub fn Timeline.has_shock_at(self, moment: Moment) -> Bool {
+  claim result == is_at_shock(moment, @shocks)
+
   @shocks.get(@count_before(moment)) is some(shock) and shock.time == moment
 }
 

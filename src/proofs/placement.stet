@@ -14,12 +14,18 @@ spec fn worth(window: Window, plans: [Plan], shocks: [Shock], terms: Terms) -> I
   paid_for(window, shocks, terms) + best_total(plans, window.end)
 }
 
+// The window has an allowed length, and recovers something.
+spec fn can_pay(window: Window, shocks: [Shock], terms: Terms) -> Bool {
+  has_allowed_length(window, terms) and paid_for(window, shocks, terms) > 0
+}
+
 spec fn are_ordered(plans: [Plan]) -> Bool {
-  every j in 0..plans.size {
-    every i in 0..j {
-      plans[j].window.start < plans[i].window.start and plans[j].total >= plans[i].total
+  (every plan in plans { plan.total > 0 and plan.window.start < plan.window.end })
+    and every j in 0..plans.size {
+      every i in 0..j {
+        plans[j].window.start < plans[i].window.start and plans[j].total >= plans[i].total
+      }
     }
-  }
 }
 
 spec fn open_after(plans: [Plan], moment: Moment) -> Bool {
@@ -163,10 +169,9 @@ proof fn grow(window: Window, end: Moment, plans: [Plan], shocks: [Shock], terms
   require are_sound(plans, shocks, terms), are_unbeaten(plans, end, shocks, terms)
   require loss_before(shocks, end) - loss_before(shocks, window.start)
     <= terms.deductible + terms.ceiling
-  claim worth(window, plans, shocks, terms) <= max(
-    worth(Window { start: window.start, end }, plans, shocks, terms),
-    best_total(plans, window.start),
-  )
+  require paid_for(window, shocks, terms) > 0
+  claim worth(window, plans, shocks, terms)
+    <= worth(Window { start: window.start, end }, plans, shocks, terms)
 
   delay_costs_at_most_the_loss(window.end, end, plans, shocks, terms)
 }
@@ -178,11 +183,10 @@ proof fn shorter_windows_lose(start: ShockTime, plans: [Plan], shocks: [Shock], 
     are_unbeaten(plans, start + 1us, shocks, terms)
   claim every rival: Window {
     if rival.start == start
-        and has_allowed_length(rival, terms)
+        and can_pay(rival, shocks, terms)
         and loss_before(shocks, start + terms.length()) - loss_before(shocks, start)
           <= terms.deductible + terms.ceiling {
-      worth(rival, plans, shocks, terms)
-        <= max(worth(terms.full_window(start), plans, shocks, terms), best_total(plans, start))
+      worth(rival, plans, shocks, terms) <= worth(terms.full_window(start), plans, shocks, terms)
     }
   } by {
     grow(rival, start + terms.length(), plans, shocks, terms)
@@ -208,11 +212,9 @@ proof fn cuts_suffice(
   require lasts_until(early_cut, excess, start, plans, terms),
     lasts_until(late_cut, excess + 1us, start, plans, terms)
   claim every rival: Window {
-    if rival.start == start and has_allowed_length(rival, terms) {
-      worth(rival, plans, shocks, terms) <= max(
-        max(worth(early_cut, plans, shocks, terms), worth(late_cut, plans, shocks, terms)),
-        best_total(plans, start),
-      )
+    if rival.start == start and can_pay(rival, shocks, terms) {
+      worth(rival, plans, shocks, terms)
+        <= max(worth(early_cut, plans, shocks, terms), worth(late_cut, plans, shocks, terms))
     }
   } by {
     if rival.end <= excess {
