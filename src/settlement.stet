@@ -1,5 +1,5 @@
 // Groups shocks into events, and works out who pays what.
-part proofs/settlement
+part proofs/order, proofs/settlement
 
 import ./contract {
   Cents, Shock, Terms, Window, are_allowed, are_best, are_chosen, are_cut_only_by_next,
@@ -137,6 +137,7 @@ fn settle_region(name: Str, shocks: [Shock], terms: Terms) -> Region {
 
   // The simple windows are allowed too, so they're among the rivals that the best ones match.
   prove amounts.recovered == total_paid(windows, timeline.shocks, terms) >= simple_recovery
+  prove are_alike(timeline.shocks, shocks)
   proof order_is_ignored(timeline.shocks, shocks, terms)
   proof choice_ignores_order(windows, timeline.shocks, shocks, terms)
   Region { name, events, outside, amounts, simple_recovery }
@@ -145,8 +146,9 @@ fn settle_region(name: Str, shocks: [Shock], terms: Terms) -> Region {
 // Settles each region by itself, and lists them in the order in which they first appear. The losses
 // have to add up to an amount that fits in Cents.
 pub fn settle(shocks: [Shock], terms: Terms) -> Settlement {
-  // **One region each.** Every shock's region is listed, and none is listed twice.
+  // **One region each.** Every shock's region is listed once, and no other region is.
   claim every shock in shocks { result.regions.any(region => region.name == shock.region) }
+  claim every region in result.regions { shocks.any(shock => shock.region == region.name) }
   claim every j in 0..result.regions.size {
     every i in 0..j { result.regions[i].name != result.regions[j].name }
   }
@@ -184,4 +186,29 @@ pub fn settle(shocks: [Shock], terms: Terms) -> Settlement {
   }
 
   Settlement { regions, amounts, simple_recovery: regions.sum(region => region.simple_recovery) }
+}
+
+// What a row says, wherever it is in the input.
+spec fn row_of(shock: Shock) -> Shock { Shock { ..shock, line: 0 } }
+
+spec fn have_same_outcome(a: Region, b: Region) -> Bool {
+  a.events.map(event => event.window) == b.events.map(event => event.window)
+    and a.amounts == b.amounts
+    and a.simple_recovery == b.simple_recovery
+}
+
+// **Any order.** The same rows in another order give each region the same windows and amounts.
+pub proof fn row_order_is_ignored(a: List<Shock>, b: List<Shock>, terms: Terms) {
+  require is_permutation(a.map(row_of), b.map(row_of))
+  claim every region in settle(a, terms).regions {
+    any other in settle(b, terms).regions {
+      other.name == region.name and have_same_outcome(region, other)
+    }
+  }
+
+  outcomes_agree(settle(a, terms).regions, settle(b, terms).regions, a, b, terms)
+  same_regions(a, b)
+  prove every region in settle(a, terms).regions {
+    any other in settle(b, terms).regions { other.name == region.name }
+  }
 }

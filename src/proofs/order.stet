@@ -1,0 +1,148 @@
+// The lemmas that show that the order of the shocks doesn't matter.
+part of settlement
+
+// The two lists have shocks at the same times, and the same loss in any window.
+spec fn are_alike(a: [Shock], b: [Shock]) -> Bool {
+  total_loss(a) == total_loss(b)
+    and (every moment: Moment { is_at_shock(moment, a) == is_at_shock(moment, b) })
+    and every window: Window {
+      loss_between(a, window.start, window.end) == loss_between(b, window.start, window.end)
+    }
+}
+
+proof fn order_is_ignored(a: [Shock], b: [Shock], terms: Terms) {
+  require are_alike(a, b)
+  claim every windows: List<Window> {
+    are_allowed(windows, a, terms) == are_allowed(windows, b, terms)
+  }
+
+  claim every windows: List<Window> {
+    are_simple(windows, a, terms) == are_simple(windows, b, terms)
+  }
+
+  claim every windows: List<Window> {
+    total_paid(windows, a, terms) == total_paid(windows, b, terms)
+  }
+
+  prove every shock in a { is_at_shock(shock.time, a) and is_at_shock(shock.time, b) }
+  prove every shock in b { is_at_shock(shock.time, b) and is_at_shock(shock.time, a) }
+}
+
+proof fn ties_ignore_order(windows: [Window], rivals: [Window], a: [Shock], b: [Shock]) {
+  require are_alike(a, b)
+  claim are_preferred(windows, rivals, a) == are_preferred(windows, rivals, b)
+
+  if windows.size > 0 and rivals.size > 0 { ties_ignore_order(windows[1..], rivals[1..], a, b) }
+}
+
+proof fn choice_ignores_order(windows: [Window], a: [Shock], b: [Shock], terms: Terms) {
+  require are_alike(a, b), are_chosen(windows, a, terms)
+  claim are_chosen(windows, b, terms)
+
+  order_is_ignored(a, b, terms)
+  prove are_best(windows, b, terms)
+  prove every rivals: List<Window> {
+    if are_best(rivals, b, terms) { are_preferred(windows, rivals, b) }
+  } by {
+    prove are_best(rivals, a, terms)
+    ties_ignore_order(windows, rivals, a, b)
+  }
+}
+
+proof fn same_regions(a: [Shock], b: [Shock]) {
+  require is_permutation(a.map(row_of), b.map(row_of))
+  claim every shock in a {
+    any other in b { other.region == shock.region }
+  } by {
+    prove a.map(row_of).has(row_of(shock))
+    prove b.map(row_of).has(row_of(shock))
+  }
+}
+
+proof fn regions_are_alike(name: Text, a: [Shock], b: [Shock]) {
+  require is_permutation(a.map(row_of), b.map(row_of))
+  claim are_alike(a.filter(shock => shock.region == name), b.filter(shock => shock.region == name))
+
+  rows_describe_region(name, a)
+  rows_describe_region(name, b)
+}
+
+proof fn rows_describe_region(name: Text, shocks: [Shock]) {
+  spec own = shocks.filter(shock => shock.region == name)
+  spec rows = shocks.map(row_of)
+  claim total_loss(own) == rows.sum(row => if row.region == name { row.loss } else { 0 })
+  claim every moment: Moment {
+    is_at_shock(moment, own) == any row in rows { row.region == name and row.time == moment }
+  }
+
+  claim every window: Window {
+    loss_between(own, window.start, window.end)
+      == rows.sum(row => if row.region == name and window.start <= row.time < window.end {
+        row.loss
+      } else {
+        0
+      })
+  }
+}
+
+proof fn only_one_is_preferred(a: [Window], b: [Window], shocks: [Shock]) {
+  require are_preferred(a, b, shocks), are_preferred(b, a, shocks)
+  claim a == b
+
+  if a.size > 0 and b.size > 0 { only_one_is_preferred(a[1..], b[1..], shocks) }
+}
+
+// The rules for a region leave no choice.
+proof fn outcome_is_unique(first: Region, second: Region, a: [Shock], b: [Shock], terms: Terms) {
+  require are_alike(a, b), is_settled(first, a, terms), is_settled(second, b, terms)
+  claim have_same_outcome(first, second)
+
+  windows = first.events.map(event => event.window)
+  others = second.events.map(event => event.window)
+  choice_ignores_order(windows, a, b, terms)
+  only_one_is_preferred(windows, others, b)
+  order_is_ignored(a, b, terms)
+  events_add_up(first.events, a, terms)
+  events_add_up(second.events, b, terms)
+  simple_recovery_is_unique(first.simple_recovery, second.simple_recovery, b, terms)
+}
+
+proof fn simple_recovery_is_unique(first: Int, second: Int, shocks: [Shock], terms: Terms) {
+  require is_simple_recovery(first, shocks, terms), is_simple_recovery(second, shocks, terms)
+  claim first == second
+
+  prove every a: List<Window> {
+    every b: List<Window> {
+      if are_simple(a, shocks, terms) and are_simple(b, shocks, terms) { a == b }
+    }
+  } by {
+    placement.simple_windows_are_unique(a, b, shocks, terms)
+  }
+}
+
+proof fn outcomes_agree(first: [Region], second: [Region], a: [Shock], b: [Shock], terms: Terms) {
+  require is_permutation(a.map(row_of), b.map(row_of))
+  require every region in first {
+    is_settled(region, a.filter(shock => shock.region == region.name), terms)
+  }
+
+  require every region in second {
+    is_settled(region, b.filter(shock => shock.region == region.name), terms)
+  }
+
+  claim every region in first {
+    every other in second {
+      if other.name == region.name { have_same_outcome(region, other) }
+    }
+  } by {
+    name = region.name
+    regions_are_alike(name, a, b)
+    outcome_is_unique(
+      region,
+      other,
+      a.filter(shock => shock.region == name),
+      b.filter(shock => shock.region == name),
+      terms,
+    )
+  }
+}
