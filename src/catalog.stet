@@ -40,6 +40,8 @@ fn read_shock(reader: csv.Reader, terms: Terms) -> Shock {
 
 // Returns a shock for each row. Their losses add up to an amount that fits in Cents.
 pub fn read(text: Str, terms: Terms) -> List<Shock> {
+  claim terminates
+
   var reader = csv.named_reader(text, ',')
   reader.rename_columns(name => name.trim().lower_ascii())
   if not ["time", "region", "loss"].all(column => reader.names.has(column)) {

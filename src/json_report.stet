@@ -68,6 +68,8 @@ fn region_json(region: Region) -> RegionJson {
 }
 
 pub fn render(settled: Settlement, terms: Terms) -> Text {
+  claim terminates
+
   report = ReportJson {
     terms: TermsJson {
       hours: terms.hours,

@@ -192,6 +192,9 @@ fn find_plans(timeline: Timeline, terms: Terms) -> List<Plan> {
         or keeps_tie_at(shock.time, plans, timeline.shocks, terms)
     }
 
+    // Each start is earlier than the last, and none is before the first shock.
+    decreases if next is some(moment) { (moment - timeline.shocks[0].time).micros() + 1 } else { 0 }
+
     plan = best_plan_at(start, plans, timeline, terms)
     if is_worth_keeping(plan, plans, timeline) {
       proof keeping_breaks_ties(plan, plans, timeline.shocks, terms)
@@ -250,6 +253,8 @@ pub fn best_windows(timeline: Timeline, terms: Terms) -> List<Window> {
     } else {
       next == plans.last()
     }
+
+    decreases next?.total else 0
 
     windows.push(plan.window)
     next = best_from(plans, plan.window.end)

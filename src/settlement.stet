@@ -167,6 +167,9 @@ pub fn settle(shocks: [Shock], terms: Terms) -> Settlement {
   claim result.simple_recovery == result.regions.sum(region => region.simple_recovery)
   claim result.amounts.recovered >= result.simple_recovery
 
+  // **Always answers.** The search finishes.
+  claim terminates
+
   groups = shocks.group_by(shock => shock.region)
   regions = groups.map((name, group) => settle_region(name, group, terms))
 

@@ -65,6 +65,8 @@ fn totals_table(settled: Settlement) -> Text {
 }
 
 pub fn render(settled: Settlement, terms: Terms) -> Text {
+  claim terminates
+
   var report = terms_line(terms)
   for region in settled.regions {
     report.add("\nRegion: {printf.replace_control_chars(region.name)}\n{events_table(region)}")
