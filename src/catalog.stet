@@ -2,7 +2,7 @@
 import csv
 import time
 import unicode
-import ./contract { Cents, Shock, ShockTime, Terms }
+import ./contract { Cents, Shock, ShockTime, Terms, losses_fit, total_loss }
 import ./money
 
 pub table Problem | message: Str {
@@ -40,7 +40,9 @@ fn read_shock(reader: csv.Reader, terms: Terms) -> Shock {
 
 // Returns a shock for each row. Their losses add up to an amount that fits in Cents.
 pub fn read(text: Str, terms: Terms) -> List<Shock> {
+  claim if succeeds { losses_fit(result) }
   claim terminates
+  claim never panics
 
   var reader = csv.named_reader(text, ',')
   reader.rename_columns(name => name.trim().lower_ascii())
@@ -50,6 +52,8 @@ pub fn read(text: Str, terms: Terms) -> List<Shock> {
 
   var shocks = List<Shock>(), total: Cents = 0, spellings = Map<Text, Text>()
   while reader.next() {
+    invariant total == total_loss(shocks)
+
     var shock = read_shock(reader, terms)
     total = total.checked_add(shock.loss)
       else fail BadLine { line: shock.line, problem: :too_much_loss }

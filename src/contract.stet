@@ -38,6 +38,8 @@ pub spec fn payment(terms: Terms, loss: Int) -> Int {
 
 pub spec fn total_loss(shocks: [Shock]) -> Int { shocks.sum(shock => shock.loss) }
 
+pub spec fn losses_fit(shocks: [Shock]) -> Bool { total_loss(shocks) <= Int.max_value() }
+
 pub spec fn loss_between(shocks: [Shock], start: Moment, end: Moment) -> Int {
   shocks.sum(shock => if start <= shock.time < end { shock.loss } else { 0 })
 }

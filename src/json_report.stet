@@ -69,6 +69,7 @@ fn region_json(region: Region) -> RegionJson {
 
 pub fn render(settled: Settlement, terms: Terms) -> Text {
   claim terminates
+  claim never panics
 
   report = ReportJson {
     terms: TermsJson {

@@ -2,6 +2,8 @@
 //
 // Reads shocks from the named file, or from standard input, and reports the contract events that
 // recover the most.
+must only panic explicitly
+
 import cli
 import io
 import system

@@ -4,7 +4,7 @@ part proofs/placement, proofs/ties
 import ./contract {
   Cents, Shock, ShockTime, Terms, Window, are_allowed, are_best, are_chosen, are_cut_only_by_next,
   are_preferred, are_simple, has_allowed_length, is_allowed, is_at_shock, is_full, paid_for,
-  total_paid, wins_tie,
+  total_loss, total_paid, wins_tie,
 }
 import ./timeline { Timeline, loss_before, loss_splits }
 
@@ -66,9 +66,12 @@ fn most_from(plans: [Plan], moment: Moment) -> Cents {
 }
 
 fn plan_with(window: Window, plans: [Plan], timeline: Timeline, terms: Terms) -> Plan {
-  proved require are_ordered(plans)
+  proved require are_sound(plans, timeline.shocks, terms), window.start <= window.end
   claim result.window == window and result.total == worth(window, plans, timeline.shocks, terms)
+  claim never panics
 
+  proof plans_pay_at_most_the_loss(window.end, plans, timeline.shocks, terms)
+  proof loss_splits(timeline.shocks, window.start, window.end)
   Plan { window, total: terms.recovery(timeline.loss_in(window)) + most_from(plans, window.end) }
 }
 

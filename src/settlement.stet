@@ -3,7 +3,8 @@ part proofs/order, proofs/settlement
 
 import ./contract {
   Cents, Shock, Terms, Window, are_allowed, are_best, are_chosen, are_cut_only_by_next,
-  are_preferred, are_simple, is_at_shock, loss_between, paid_for, payment, total_loss, total_paid,
+  are_preferred, are_simple, is_at_shock, loss_between, losses_fit, paid_for, payment, total_loss,
+  total_paid,
 }
 import ./placement
 import ./timeline { Timeline }
@@ -73,6 +74,12 @@ spec fn is_settled(region: Region, shocks: [Shock], terms: Terms) -> Bool {
     }
 }
 
+// A report can add up the region's shocks, and the losses outside, without overflow.
+pub spec fn subtotals_fit(region: Region) -> Bool {
+  losses_fit(region.outside)
+    and region.events.sum(event => event.shocks.size) + region.outside.size <= Int.max_value()
+}
+
 fn event_in(window: Window, timeline: Timeline, terms: Terms) -> Event {
   claim result.window == window and is_right_event(result, timeline.shocks, terms)
 
@@ -112,7 +119,10 @@ fn divide(windows: [Window], timeline: Timeline, terms: Terms) -> (List<Event>, 
 }
 
 fn total_recovery(windows: [Window], timeline: Timeline, terms: Terms) -> Cents {
+  proved require are_allowed(windows, timeline.shocks, terms)
+  proved require total_paid(windows, timeline.shocks, terms) <= Int.max_value()
   claim result == total_paid(windows, timeline.shocks, terms)
+  claim never panics
 
   var total: Cents = 0
   for window in windows { total += terms.recovery(timeline.loss_in(window)) }
@@ -121,12 +131,17 @@ fn total_recovery(windows: [Window], timeline: Timeline, terms: Terms) -> Cents 
 }
 
 fn settle_region(name: Str, shocks: [Shock], terms: Terms) -> Region {
+  proved require losses_fit(shocks)
   claim result.name == name and is_settled(result, shocks, terms)
+  claim subtotals_fit(result)
+  claim never panics
 
   timeline = Timeline(shocks)
   windows = placement.best_windows(timeline, terms)
   (events, outside) = divide(windows, timeline, terms)
   proof events_add_up(events, timeline.shocks, terms)
+  proof event_sums_fit(events)
+  proof shocks_add_up(events, outside, timeline.shocks)
   amounts = Amounts {
     loss: shocks.sum(shock => shock.loss),
     recovered: events.sum(event => event.amounts.recovered),
@@ -143,9 +158,10 @@ fn settle_region(name: Str, shocks: [Shock], terms: Terms) -> Region {
   Region { name, events, outside, amounts, simple_recovery }
 }
 
-// Settles each region by itself, and lists them in the order in which they first appear. The losses
-// have to add up to an amount that fits in Cents.
+// Settles each region by itself, and lists them in the order in which they first appear.
 pub fn settle(shocks: [Shock], terms: Terms) -> Settlement {
+  proved require losses_fit(shocks)
+
   // **One region each.** Every shock's region is listed once, and no other region is.
   claim every shock in shocks { result.regions.any(region => region.name == shock.region) }
   claim every region in result.regions { shocks.any(shock => shock.region == region.name) }
@@ -167,11 +183,14 @@ pub fn settle(shocks: [Shock], terms: Terms) -> Settlement {
   claim result.simple_recovery == result.regions.sum(region => region.simple_recovery)
   claim result.amounts.recovered >= result.simple_recovery
 
-  // **Always answers.** The search finishes.
+  // **Always answers.** The search finishes, and nothing in it overflows.
   claim terminates
+  claim never panics
+  claim every region in result.regions { subtotals_fit(region) }
 
   groups = shocks.group_by(shock => shock.region)
-  regions = groups.map((name, group) => settle_region(name, group, terms))
+  var regions = List<Region>()
+  for name, group in groups { regions.push(settle_region(name, group, terms)) }
 
   // What holds of each region holds of the totals. The prover is slow to see that by itself.
   proof {
@@ -182,6 +201,8 @@ pub fn settle(shocks: [Shock], terms: Terms) -> Settlement {
   proof sum_by_groups(shocks, shock => shock.region, groups, shock => shock.loss)
   prove regions.map(region => region.amounts.loss)
     == groups.entry_list().map(entry => total_loss(entry.value))
+  prove regions.sum(region => region.amounts.loss) == total_loss(shocks)
+  proof region_sums_fit(regions)
   amounts = Amounts {
     loss: regions.sum(region => region.amounts.loss),
     recovered: regions.sum(region => region.amounts.recovered),
@@ -202,7 +223,7 @@ spec fn have_same_outcome(a: Region, b: Region) -> Bool {
 
 // **Any order.** The same rows in another order give each region the same windows and amounts.
 pub proof fn row_order_is_ignored(a: List<Shock>, b: List<Shock>, terms: Terms) {
-  require is_permutation(a.map(row_of), b.map(row_of))
+  require losses_fit(a), losses_fit(b), is_permutation(a.map(row_of), b.map(row_of))
   claim every region in settle(a, terms).regions {
     any other in settle(b, terms).regions {
       other.name == region.name and have_same_outcome(region, other)

@@ -4,7 +4,7 @@ import time
 import unicode
 import ./contract { Shock, Terms }
 import ./money
-import ./settlement { Amounts, Region, Settlement }
+import ./settlement { Amounts, Region, Settlement, subtotals_fit }
 
 fn timestamp(moment: Moment) -> Text { time.Timestamp.of(moment).text() }
 
@@ -65,7 +65,10 @@ fn totals_table(settled: Settlement) -> Text {
 }
 
 pub fn render(settled: Settlement, terms: Terms) -> Text {
+  proved require settled.amounts.recovered >= settled.simple_recovery
+  proved require every region in settled.regions { subtotals_fit(region) }
   claim terminates
+  claim never panics
 
   var report = terms_line(terms)
   for region in settled.regions {

@@ -1,8 +1,10 @@
 // One region's shocks in order of time, with running totals that give any window's loss quickly.
-import ./contract { Cents, Shock, ShockTime, Window, is_at_shock, loss_between, total_loss }
+import ./contract {
+  Cents, Shock, ShockTime, Window, is_at_shock, loss_between, losses_fit, total_loss,
+}
 
 pub type Timeline { pub readonly shocks: List<Shock>, totals: List<Cents> }
-  claim in_time_order(@shocks)
+  claim in_time_order(@shocks) and losses_fit(@shocks)
   claim @totals.size == @shocks.size + 1
   claim every n in 0..@totals.size { @totals[n] == total_loss(@shocks[..n]) }
 
@@ -16,8 +18,8 @@ pub spec fn loss_before(shocks: [Shock], moment: Moment) -> Int {
   shocks.sum(shock => if shock.time < moment { shock.loss } else { 0 })
 }
 
-// The losses have to add up to an amount that fits in Cents.
 pub fn Timeline.new(unsorted: [Shock]) -> Timeline {
+  proved require losses_fit(unsorted)
   claim is_permutation(result.shocks, unsorted)
 
   shocks = unsorted.sorted_by(shock => shock.time)

@@ -134,6 +134,21 @@ proof fn best_total_is_reached(plans: [Plan], moment: Moment) {
   }
 }
 
+proof fn plans_pay_at_most_the_loss(from: Moment, plans: [Plan], shocks: [Shock], terms: Terms) {
+  require are_sound(plans, shocks, terms)
+  claim loss_before(shocks, from) + best_total(plans, from) <= total_loss(shocks)
+  decreases best_total(plans, from)
+
+  best_total_is_reached(plans, from)
+  if plans.first_where(plan => plan.window.start >= from and plan.total == best_total(plans, from))
+      is some(best) {
+    prove is_sound(best, plans, shocks, terms)
+    loss_splits(shocks, from, best.window.start)
+    loss_splits(shocks, best.window.start, best.window.end)
+    plans_pay_at_most_the_loss(best.window.end, plans, shocks, terms)
+  }
+}
+
 // With short windows, starting later gives up no more than the losses that are passed over.
 proof fn delay_costs_at_most_the_loss(
   early: Moment,

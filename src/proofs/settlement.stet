@@ -25,3 +25,57 @@ proof fn gains_add_up(regions: [Region]) {
   claim regions.sum(region => region.amounts.recovered)
     >= regions.sum(region => region.simple_recovery)
 }
+
+proof fn shocks_add_up(events: [Event], outside: [Shock], shocks: [Shock]) {
+  require is_permutation(listed_shocks(events, outside), shocks)
+  claim events.sum(event => event.shocks.size) + outside.size == shocks.size
+
+  prove listed_shocks(events, outside).size == shocks.size
+
+  listed_size(events)
+}
+
+proof fn listed_size(events: [Event]) {
+  claim events.flat_map(event => event.shocks).size == events.sum(event => event.shocks.size)
+}
+
+// No running total is more than the whole sum.
+proof fn event_sums_fit(events: [Event]) {
+  claim every count in 0..=events.size {
+    0
+      <= events[..count].sum(event => event.amounts.recovered)
+      <= events.sum(event => event.amounts.recovered)
+  }
+
+  claim every count in 0..=events.size {
+    0
+      <= events[..count].sum(event => event.amounts.retained)
+      <= events.sum(event => event.amounts.retained)
+  }
+}
+
+proof fn region_sums_fit(regions: [Region]) {
+  claim every count in 0..=regions.size {
+    0
+      <= regions[..count].sum(region => region.amounts.loss)
+      <= regions.sum(region => region.amounts.loss)
+  }
+
+  claim every count in 0..=regions.size {
+    0
+      <= regions[..count].sum(region => region.amounts.recovered)
+      <= regions.sum(region => region.amounts.recovered)
+  }
+
+  claim every count in 0..=regions.size {
+    0
+      <= regions[..count].sum(region => region.amounts.retained)
+      <= regions.sum(region => region.amounts.retained)
+  }
+
+  claim every count in 0..=regions.size {
+    0
+      <= regions[..count].sum(region => region.simple_recovery)
+      <= regions.sum(region => region.simple_recovery)
+  }
+}
