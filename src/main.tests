@@ -1,5 +1,10 @@
 // These tests run the real main on a simulated machine.
+import time
 import server/scenarios { CommandResult, run_command, start_command, write_file }
+import ./contract { Shock }
+import ./read_back { Figures, TextReport }
+import ./samples { Hour, SmallHours, SmallLoss }
+import ./settlement { Amounts, Settlement }
 
 const sequence: [u8] = embed "../examples/sequence.csv"
 const sequence_report: [u8] = embed "../examples/sequence.txt"
@@ -119,5 +124,136 @@ test "a reader that goes away ends the tool with 141" with scenarios {
     process = start_command("in {layer}")
     process.close_output()
     expect process.wait_for_exit(1m) == 141
+  })
+}
+
+table Place    | title: Str      | cell: Str {
+  plain        | "North Coast"   | "North Coast"
+  quoted       | `Ōtaki, "East"` | `"Ōtaki, ""East"""`
+  like_a_label | "Total"         | "Total"
+}
+
+// A drawn case spans 20 hours and 2 microseconds, so the last era reaches the end of the year 9999.
+table Era      | start: Str {
+  recent       | "2028-02-28T17:30:00Z"
+  around_epoch | "1969-12-31T17:00:00Z"
+  first        | "0000-01-01T00:00:00Z"
+  last         | "9999-12-31T03:59:59.999997Z"
+}
+
+// Thirty rows of the largest loss in huge units nearly reach the limit on the total.
+table Unit | cents: Int {
+  cent     | 1
+  large    | 123_456_789
+  huge     | 25_620_477_880_152_155
+}
+
+// These put a shock just before, on or just after a window's edge.
+type Micros = Int where 0 <= it <= 2
+
+data Row { place: Place, hour: Hour, micros: Micros, loss: SmallLoss, zone: time.Offset }
+type Rows = List<Row> where it.size <= 30
+
+data Case {
+  rows: Rows,
+  era: Era,
+  unit: Unit,
+  hours: SmallHours,
+  deductible: SmallLoss,
+  ceiling: SmallLoss,
+  allows_short: Bool,
+}
+
+fn Case.terms(self) -> Terms {
+  Terms {
+    hours: @hours,
+    deductible: @deductible * @unit.cents,
+    ceiling: @ceiling * @unit.cents,
+    allows_short: @allows_short,
+  }
+}
+
+fn Case.shocks(self) -> List<Shock> {
+  start = time.parse(@era.start) else panic("each era starts at a valid time")
+  List.filled_by(@rows.size, at => {
+    row = @rows[at]
+    moment = start + row.hour * 1h + row.micros * 1us
+    Shock { line: at + 2, time: moment, region: row.place.title, loss: row.loss * @unit.cents }
+  })
+}
+
+fn amount(cents: Int) -> Text { "{cents / 100}.{(cents % 100).zero_pad(2)}" }
+
+// Runs the tool on this case, and returns what it printed.
+fn Case.report(self, as_json: Bool = false) -> Text {
+  var input = "time,region,loss\n"
+  for at, shock in @shocks() {
+    local_time = time.Timestamp.of(shock.time).format_with_offset(@rows[at].zone)
+    input.add("{local_time},{@rows[at].place.cell},{amount(shock.loss)}\n")
+  }
+
+  terms = @terms()
+  var options =
+    "--hours {@hours} --deductible {amount(terms.deductible)} --ceiling {amount(terms.ceiling)}"
+  if @allows_short { options.add(" --allow-short") }
+  if as_json { options.add(" --json") }
+
+  outcome = run_command(options, input: input)
+  expect outcome.exit_code == 0 and outcome.stderr == ""
+  outcome.stdout
+}
+
+test "the JSON report is the settlement of the rows and terms that were given" (drawn: Case)
+    with scenarios {
+  with_tool(() => {
+    expected = settlement.settle(drawn.shocks(), drawn.terms())
+    expect read_back.from_json(drawn.report(as_json: true)) == (expected, drawn.terms())
+  })
+}
+
+fn sum_of(rows: [Figures]) -> Figures {
+  amounts = Amounts {
+    loss: rows.sum(row => row.amounts.loss),
+    recovered: rows.sum(row => row.amounts.recovered),
+    retained: rows.sum(row => row.amounts.retained),
+  }
+
+  Figures { shock_count: rows.sum(row => row.shock_count), amounts }
+}
+
+test "the text report's rows add up to its totals" (drawn: Case) with scenarios {
+  with_tool(() => {
+    report = read_back.from_text(drawn.report())
+    for region in report.regions {
+      rows = region.events.map(event => event.1) + [region.outside]
+      expect rows.all(row => row.amounts.recovered + row.amounts.retained == row.amounts.loss)
+      expect sum_of(rows) == region.total
+
+      loss = region.left_outside.sum(shock => shock.loss)
+      expect region.outside.amounts == Amounts { loss, recovered: 0, retained: loss }
+      expect region.outside.shock_count == region.left_outside.size
+    }
+
+    expect sum_of(report.regions.map(region => region.total))
+      == Figures { shock_count: drawn.rows.size, amounts: report.amounts }
+    expect report.amounts.loss == drawn.shocks().sum(shock => shock.loss)
+    expect report.simple_recovery + report.gain == report.amounts.recovered
+  })
+}
+
+test "the text report agrees with the JSON" (drawn: Case) with scenarios {
+  with_tool(() => {
+    report = read_back.from_text(drawn.report())
+    (settled, terms) = read_back.from_json(drawn.report(as_json: true))
+    expect report.terms == terms
+    expect report.amounts == settled.amounts and report.simple_recovery == settled.simple_recovery
+    expect report.regions.map(region => region.name) == settled.regions.map(region => region.name)
+    for at, region in settled.regions {
+      shown = report.regions[at]
+      expect shown.left_outside == region.outside and shown.total.amounts == region.amounts
+      expect shown.events == region.events.map(event => {
+        (event.window, Figures { shock_count: event.shocks.size, amounts: event.amounts })
+      })
+    }
   })
 }

@@ -1,4 +1,4 @@
-import ./samples { Hour, SmallLoss, at_hour, hours, shocks_of, widened }
+import ./samples { Hour, SmallHours, SmallLoss, at_hour, hours, shocks_of, widened }
 
 const usual = Terms { hours: 72, deductible: 10, ceiling: 50 }
 
@@ -51,7 +51,6 @@ test "a window isn't cut short for nothing" {
   expect best([(0, 60), (1, 60)], Terms { ..short, ceiling: Int.max_value() }) == [hours(0, 72)]
 }
 
-type SmallHours = Int where 1 <= it <= 6
 type Rows = List<(Hour, SmallLoss)>
 
 fn model_payment(rows: Rows, start: Moment, end: Moment, terms: Terms) -> Int {

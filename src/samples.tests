@@ -3,6 +3,7 @@ import ./contract { Cents, Shock, Window }
 
 // These ranges are small so that generated shocks often tie, or fall on a window's edge.
 pub type Hour = Int where 0 <= it <= 14
+pub type SmallHours = Int where 1 <= it <= 6
 pub type SmallLoss = Int where 0 <= it <= 12
 
 pub fn at_hour(hour: Int) -> Moment { Moment.epoch() + hour * 1h }

@@ -1,4 +1,4 @@
-import ./samples { Hour, SmallLoss, at_hour, hours, shocks_of }
+import ./samples { Hour, SmallHours, SmallLoss, at_hour, hours, shocks_of }
 
 const usual = Terms { hours: 72, deductible: 10, ceiling: 50 }
 
@@ -33,7 +33,6 @@ test "the largest total loss doesn't overflow" {
 }
 
 type Place = north | south
-type SmallHours = Int where 1 <= it <= 6
 
 fn shocks_in_places(rows: [(Place, Hour, SmallLoss)]) -> List<Shock> {
   List.filled_by(rows.size, at => {

@@ -1,0 +1,187 @@
+// Reads both reports back, as a user's program would. It shares no code with what prints them.
+import json
+import time
+import ./contract { Shock, Terms, Window }
+import ./settlement { Amounts, Event, Region, Settlement }
+
+fn member(tree: json.Tree, name: Str) -> json.Tree {
+  tree.get(name) else panic("a member is missing")
+}
+
+fn items(tree: json.Tree, name: Str) -> List<json.Tree> {
+  copy (tree.list_at(name) else panic("expected a list"))
+}
+
+fn number(tree: json.Tree, name: Str) -> Int {
+  member(tree, name).as_int() else panic("expected an integer")
+}
+
+fn string(tree: json.Tree, name: Str) -> Text {
+  member(tree, name).as_text() else panic("expected a string")
+}
+
+fn utc_time(text: Str) -> Moment {
+  if not text.ends_with("Z") { panic("expected UTC") }
+  time.parse(text) else panic("expected a time")
+}
+
+fn json_amounts(tree: json.Tree) -> Amounts {
+  Amounts {
+    loss: number(tree, "loss_cents"),
+    recovered: number(tree, "recovered_cents"),
+    retained: number(tree, "retained_cents"),
+  }
+}
+
+fn json_shocks(trees: [json.Tree], region: Str) -> List<Shock> {
+  trees.map(tree => Shock {
+    line: number(tree, "line"),
+    time: utc_time(string(tree, "time")),
+    region,
+    loss: number(tree, "loss_cents"),
+  })
+}
+
+fn json_region(tree: json.Tree) -> Region {
+  name = string(tree, "name")
+  events = items(tree, "events").map(event => Event {
+    window: Window {
+      start: utc_time(string(event, "opens")),
+      end: utc_time(string(event, "closes")),
+    },
+    shocks: json_shocks(items(event, "shocks"), name),
+    amounts: json_amounts(event),
+  })
+
+  outside = json_shocks(items(tree, "outside"), name)
+  Region {
+    name,
+    events,
+    outside,
+    amounts: json_amounts(tree),
+    simple_recovery: number(tree, "simple_recovery_cents"),
+  }
+}
+
+pub fn from_json(report: Str) -> (Settlement, Terms) {
+  tree = json.Tree.read_json(report) else panic("expected JSON")
+  settled = Settlement {
+    regions: items(tree, "regions").map(json_region),
+    amounts: json_amounts(tree),
+    simple_recovery: number(tree, "simple_recovery_cents"),
+  }
+
+  shown = member(tree, "terms")
+  terms = Terms {
+    hours: number(shown, "hours"),
+    deductible: number(shown, "deductible_cents"),
+    ceiling: number(shown, "ceiling_cents"),
+    allows_short: member(shown, "allow_short").as_bool() else panic("expected a Bool"),
+  }
+
+  (settled, terms)
+}
+
+// The last four columns of a region's table.
+pub data Figures { shock_count: Int, amounts: Amounts }
+
+pub data TextRegion {
+  name: Text,
+  events: List<(Window, Figures)>,
+  outside: Figures,
+  total: Figures,
+  left_outside: List<Shock> = [],
+}
+
+pub data TextReport {
+  terms: Terms,
+  regions: List<TextRegion>,
+  amounts: Amounts,
+  simple_recovery: Int,
+  gain: Int,
+}
+
+fn integer(text: Str) -> Int {
+  text.replace(",", "").to_int() else panic("expected a number")
+}
+
+fn cents(text: Str) -> Int {
+  (whole, some(fraction)) = text.cut('.') else panic("expected an amount")
+  if fraction.size != 2 { panic("expected two decimal places") }
+  integer(whole) * 100 + integer(fraction)
+}
+
+// Returns the words of a row that has to begin with this label.
+fn words_after(label: Str, row: Str) -> List<Text> {
+  rest = row.strip_prefix(label) else panic("a row has the wrong label")
+  rest.words().map(word => "{word}")
+}
+
+fn figures(cells: [Text]) -> Figures {
+  [count, loss, recovered, retained] = cells else panic("expected four figures")
+  amounts = Amounts { loss: cents(loss), recovered: cents(recovered), retained: cents(retained) }
+  Figures { shock_count: integer(count), amounts }
+}
+
+fn text_terms(row: Str) -> Terms {
+  words = words_after("Terms: windows of", row.replace(",", ""))
+  [hours, _, "deductible", deductible, "ceiling", ceiling] =
+    words.last_items(6) else panic("expected the terms")
+  Terms {
+    hours: integer(hours),
+    deductible: cents(deductible),
+    ceiling: cents(ceiling),
+    allows_short: row.contains(" up to "),
+  }
+}
+
+fn text_region(rows: [Str]) -> TextRegion {
+  events = List.filled_by(rows.size - 4, at => {
+    cells = words_after("{at + 1} ", rows[at + 2])
+    (Window { start: utc_time(cells[0]), end: utc_time(cells[1]) }, figures(cells[2..]))
+  })
+
+  TextRegion {
+    name: rows[0].strip_prefix("Region: ") else panic("expected a region"),
+    events,
+    outside: figures(words_after("Outside", rows[rows.size - 2])),
+    total: figures(words_after("Total", rows[rows.size - 1])),
+  }
+}
+
+fn text_shock(row: Str, region: Str) -> Shock {
+  [line, moment, loss] = words_after("line", row) else panic("expected a shock")
+  Shock { line: integer(line), time: utc_time(moment), region, loss: cents(loss) }
+}
+
+fn total(label: Str, row: Str) -> Int {
+  [amount] = words_after(label, row) else panic("expected one amount")
+  cents(amount)
+}
+
+pub fn from_text(report: Str) -> TextReport {
+  tables = report.split_text("\n\n").map(table => table.lines())
+  var regions = List<TextRegion>()
+  for rows in tables[1..tables.size - 1] {
+    if rows[0].starts_with("Left outside") {
+      edit region = regions[regions.size - 1]
+      region.left_outside += rows[1..].map(row => text_shock(row, region.name))
+    } else {
+      regions.push(text_region(rows))
+    }
+  }
+
+  [loss, recovered, retained, simple, gain] =
+    tables[tables.size - 1] else panic("expected five totals")
+  TextReport {
+    terms: text_terms(tables[0][0]),
+    regions,
+    amounts: Amounts {
+      loss: total("Total loss", loss),
+      recovered: total("Recovered", recovered),
+      retained: total("Retained", retained),
+    },
+    simple_recovery: total("Recovered by starting at the first shock", simple),
+    gain: total("Gained by placing the windows", gain),
+  }
+}
