@@ -1,4 +1,5 @@
 // These tests run the real main on a simulated machine.
+import random
 import time
 import server/scenarios { CommandResult, run_command, start_command, write_file }
 import ./contract { Shock }
@@ -255,5 +256,53 @@ test "the text report agrees with the JSON" (drawn: Case) with scenarios {
         (event.window, Figures { shock_count: event.shocks.size, amounts: event.amounts })
       })
     }
+  })
+}
+
+test "the zones that times are written in change nothing in either report" (
+  drawn: Case,
+  as_json: Bool,
+) with scenarios {
+  in_utc = Case { ..drawn, rows: drawn.rows.map(row => Row { ..row, zone: 0 }) }
+  with_tool(() => { expect drawn.report(as_json) == in_utc.report(as_json) })
+}
+
+test "a window is 72 real hours long when the clocks go forward" with scenarios {
+  input = """
+    time,region,loss
+    2026-09-25T12:00:00+12:00,A,2e7
+    2026-09-28T12:59:59.9999999+13:00,A,1
+    2026-09-28T13:00:00+13:00,A,2
+    """
+  with_tool(() => {
+    [region] = read_back.from_text(run_command(layer, input: input).stdout).regions
+      else panic("there is one region")
+    expect region.left_outside.map(shock => shock.line) == [4]
+  })
+}
+
+// Leaves out what follows the input's order: line numbers, and the order of the regions and of the
+// shocks at one instant.
+fn without_order(take settled: Settlement) -> Settlement {
+  settled.regions.sort_by(region => region.name[..])
+  for edit region in settled.regions {
+    region.outside = unnumbered(region.outside)
+    for edit event in region.events { event.shocks = unnumbered(event.shocks) }
+  }
+
+  settled
+}
+
+fn unnumbered(shocks: [Shock]) -> List<Shock> {
+  shocks.map(shock => Shock { ..shock, line: 0 }).sorted_by(shock => (shock.time, shock.loss))
+}
+
+test "the same rows in another order give the same events" (drawn: Case, seed: Int) with scenarios {
+  var rows: List<Row> = drawn.rows, rng = random.new(seed)
+  rng.shuffle(edit rows)
+  with_tool(() => {
+    (as_drawn, _) = read_back.from_json(drawn.report(as_json: true))
+    (shuffled, _) = read_back.from_json(Case { ..drawn, rows }.report(as_json: true))
+    expect without_order(shuffled) == without_order(as_drawn)
   })
 }
