@@ -35,5 +35,21 @@ expect_text err 'the header needs the columns'
 expect_exit 2 "$PROGRAM" missing $layer
 expect_text err 'no such file or folder'
 
+# Standard output is open only for reading, so every write to it fails.
+with_unwritable_output() { "$@" 1< /dev/null; }
+
+for format in '' --json; do
+  expect_exit 3 with_unwritable_output "$PROGRAM" in $layer $format
+  expect_text err 'quakes: the output is incomplete'
+done
+
+# A report that stops partway, here at the limit on a file's size, mustn't pass for a whole one.
+with_little_room() { (trap '' XFSZ; ulimit -f 8; exec "$@"); }
+
+awk 'BEGIN { print "time,region,loss"; while (n++ < 5000) print "2026-01-01T00:00:00Z,A,0" }' > long
+expect_exit 3 with_little_room "$PROGRAM" long $layer
+expect_text out 'Region: A'
+expect_text err 'quakes: the output is incomplete'
+
 expect_exit 0 "$PROGRAM" --help
 expect_text out usage
