@@ -24,5 +24,6 @@
 - Times are kept to the microsecond, and any finer digits are dropped. Reports give them in UTC.
 - Regions are reported in the order in which they first appear, under their first spelling.
 - One bad row refuses the whole input, with its line number. A header with no rows gives a report of zeros, but an empty input is refused.
+- A header that names a column twice is refused, even if that column would be ignored.
 - A fraction of a cent is refused, and never rounded.
 - A total loss over 92,233,720,368,547,758.07 is refused, and so is a shock whose window would close after the year 9999.

@@ -24,6 +24,13 @@ test "a header alone has no shocks, and a missing column is refused" {
   }
 }
 
+test "a header that names a column twice is refused" {
+  expect read(
+    each("time,region,loss, LOSS\n", "time,region,loss,note,note\n"),
+    usual,
+  ) fails csv.ParseError { line: 1, .. }
+}
+
 test "a bad row is refused with its line" {
   expect read_rows("2020-01-01T00:00:00,A,1") fails BadLine { line: 2, problem: :bad_time }
   expect read_rows("2021-02-29T00:00:00Z,A,1") fails BadLine { line: 2, problem: :bad_time }

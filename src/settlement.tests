@@ -25,6 +25,13 @@ test "regions don't share a window, a deductible or a ceiling" {
   expect settle(shocks, usual).amounts == Amounts { loss: 212, recovered: 100, retained: 112 }
 }
 
+test "regions are listed as they first appear, and not by name, time or loss" {
+  var shocks = shocks_of([(5, 20), (9, 10), (1, 40), (6, 1)])
+  shocks[1].region = "West"
+  shocks[2].region = "East"
+  expect settle(shocks, usual).regions.map(region => region.name) == ["North", "West", "East"]
+}
+
 test "the largest total loss doesn't overflow" {
   most = Int.max_value()
   terms = Terms { hours: 1, deductible: 1, ceiling: most }
