@@ -14,9 +14,7 @@ pub fn simple_windows(timeline: Timeline, terms: Terms) -> List<Window> {
   claim are_allowed(result, timeline.shocks, terms)
 
   var windows = List<Window>()
-  for at, shock in timeline.shocks {
-    invariant are_simple(windows, timeline.shocks[..at], terms)
-
+  for shock in timeline.shocks {
     if windows.last() is some(last) and shock.time < last.end { continue }
     windows.push(terms.full_window(shock.time))
   }
@@ -28,9 +26,6 @@ pub fn simple_windows(timeline: Timeline, terms: Terms) -> List<Window> {
 pub proof fn simple_windows_are_unique(a: [Window], b: [Window], shocks: [Shock], terms: Terms) {
   require are_simple(a, shocks, terms), are_simple(b, shocks, terms)
   claim a == b
-
-  simple_windows_agree(a, b, a.size, shocks, terms)
-  simple_windows_agree(b, a, b.size, shocks, terms)
 }
 
 // A window that's worth opening. `total` is what it recovers, with the best windows after it.
@@ -71,7 +66,6 @@ fn plan_with(window: Window, plans: [Plan], timeline: Timeline, terms: Terms) ->
   claim never panics
 
   proof plans_pay_at_most_the_loss(window.end, plans, timeline.shocks, terms)
-  proof loss_splits(timeline.shocks, window.start, window.end)
   Plan { window, total: terms.recovery(timeline.loss_in(window)) + most_from(plans, window.end) }
 }
 
@@ -199,12 +193,7 @@ fn find_plans(timeline: Timeline, terms: Terms) -> List<Plan> {
     decreases if next is some(moment) { (moment - timeline.shocks[0].time).micros() + 1 } else { 0 }
 
     plan = best_plan_at(start, plans, timeline, terms)
-    if is_worth_keeping(plan, plans, timeline) {
-      proof keeping_breaks_ties(plan, plans, timeline.shocks, terms)
-      plans.push(plan)
-    } else {
-      proof dropping_loses_no_tie(plan, plans, timeline.shocks, terms)
-    }
+    if is_worth_keeping(plan, plans, timeline) { plans.push(plan) }
 
     next = previous_start(start, plans, timeline, terms)
     proof if next is some(previous) {

@@ -28,24 +28,13 @@ proof fn order_is_ignored(a: [Shock], b: [Shock], terms: Terms) {
   prove every shock in b { is_at_shock(shock.time, b) and is_at_shock(shock.time, a) }
 }
 
-proof fn ties_ignore_order(windows: [Window], rivals: [Window], a: [Shock], b: [Shock]) {
-  require are_alike(a, b)
-  claim are_preferred(windows, rivals, a) == are_preferred(windows, rivals, b)
-
-  if windows.size > 0 and rivals.size > 0 { ties_ignore_order(windows[1..], rivals[1..], a, b) }
-}
-
 proof fn choice_ignores_order(windows: [Window], a: [Shock], b: [Shock], terms: Terms) {
   require are_alike(a, b), are_chosen(windows, a, terms)
   claim are_chosen(windows, b, terms)
 
   order_is_ignored(a, b, terms)
-  prove are_best(windows, b, terms)
   prove every rivals: List<Window> {
     if are_best(rivals, b, terms) { are_preferred(windows, rivals, b) }
-  } by {
-    prove are_best(rivals, a, terms)
-    ties_ignore_order(windows, rivals, a, b)
   }
 }
 
@@ -53,9 +42,6 @@ proof fn same_regions(a: [Shock], b: [Shock]) {
   require is_permutation(a.map(row_of), b.map(row_of))
   claim every shock in a {
     any other in b { other.region == shock.region }
-  } by {
-    prove a.map(row_of).has(row_of(shock))
-    prove b.map(row_of).has(row_of(shock))
   }
 }
 

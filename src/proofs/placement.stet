@@ -142,8 +142,6 @@ proof fn plans_pay_at_most_the_loss(from: Moment, plans: [Plan], shocks: [Shock]
   best_total_is_reached(plans, from)
   if plans.first_where(plan => plan.window.start >= from and plan.total == best_total(plans, from))
       is some(best) {
-    prove is_sound(best, plans, shocks, terms)
-    loss_splits(shocks, from, best.window.start)
     loss_splits(shocks, best.window.start, best.window.end)
     plans_pay_at_most_the_loss(best.window.end, plans, shocks, terms)
   }
@@ -167,7 +165,6 @@ proof fn delay_costs_at_most_the_loss(
   if plans.find_where(plan => plan.window.start >= early and plan.total == best_total(plans, early))
       is some(at) {
     window = plans[at].window
-    prove is_sound(plans[at], plans, shocks, terms)
     loss_splits(shocks, early, window.start)
     loss_splits(shocks, window.start, window.end)
     if window.end <= late {
@@ -235,7 +232,6 @@ proof fn cuts_suffice(
     if rival.end <= excess {
       end = min(excess, early_cut.end)
       grow(rival, end, plans, shocks, terms)
-      loss_splits(shocks, end, early_cut.end)
       loss_splits(shocks, start, early_cut.end)
     } else {
       loss_splits(shocks, excess + 1us, late_cut.end)
@@ -272,17 +268,4 @@ proof fn no_rivals_pay_more(rivals: [Window], plans: [Plan], shocks: [Shock], te
   claim total_paid(rivals, shocks, terms) <= (plans.last()?.total else 0)
 
   if rivals.size > 0 { rivals_are_bounded(rivals, plans, shocks, terms) }
-}
-
-proof fn simple_windows_agree(a: [Window], b: [Window], count: Int, shocks: [Shock], terms: Terms) {
-  require are_simple(a, shocks, terms), are_simple(b, shocks, terms), 0 <= count <= a.size
-  claim count <= b.size and every i in 0..count { a[i] == b[i] }
-  decreases count
-
-  if count > 0 {
-    at = count - 1
-    simple_windows_agree(a, b, at, shocks, terms)
-    prove at < b.size and b[at].start <= a[at].start
-    prove a[at].start <= b[at].start
-  }
 }

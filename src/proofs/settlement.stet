@@ -30,8 +30,6 @@ proof fn shocks_add_up(events: [Event], outside: [Shock], shocks: [Shock]) {
   require is_permutation(listed_shocks(events, outside), shocks)
   claim events.sum(event => event.shocks.size) + outside.size == shocks.size
 
-  prove listed_shocks(events, outside).size == shocks.size
-
   listed_size(events)
 }
 

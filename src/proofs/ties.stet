@@ -32,49 +32,6 @@ spec fn keeps_tie_at(start: Moment, plans: [Plan], shocks: [Shock], terms: Terms
   }
 }
 
-proof fn keeping_breaks_ties(plan: Plan, plans: [Plan], shocks: [Shock], terms: Terms) {
-  require are_ordered(plans),
-    open_after(plans, plan.window.start),
-    plan.window.start < plan.window.end
-  require break_ties(plans, shocks, terms)
-  require closes_last(plan, plans, shocks, terms), has_reason_to_open(plan, plans, shocks)
-  claim break_ties(plans + [plan], shocks, terms)
-  claim keeps_tie_at(plan.window.start, plans + [plan], shocks, terms)
-  claim every shock in shocks {
-    if shock.time > plan.window.start and keeps_tie_at(shock.time, plans, shocks, terms) {
-      keeps_tie_at(shock.time, plans + [plan], shocks, terms)
-    }
-  }
-
-  prove every moment: Moment {
-    if moment > plan.window.start {
-      best_total(plans + [plan], moment) == best_total(plans, moment)
-    }
-  }
-}
-
-proof fn dropping_loses_no_tie(plan: Plan, plans: [Plan], shocks: [Shock], terms: Terms) {
-  spec start = plan.window.start
-
-  require start < plan.window.end, plan.total == worth(plan.window, plans, shocks, terms)
-  require plan.total <= best_total(plans, start), closes_last(plan, plans, shocks, terms)
-  require every rival: Window {
-    if rival.start == start and can_pay(rival, shocks, terms) {
-      worth(rival, plans, shocks, terms) <= plan.total
-    }
-  }
-
-  claim if plan.total < best_total(plans, start) or paid_for(plan.window, shocks, terms) <= 0 {
-    keeps_tie_at(start, plans, shocks, terms)
-  }
-
-  prove every rival: Window {
-    if rival.start == start < rival.end <= plan.window.end {
-      paid_for(rival, shocks, terms) <= paid_for(plan.window, shocks, terms)
-    }
-  }
-}
-
 // This is the window of the first plan that opens at `from` or later.
 spec fn is_next(window: Window, from: Moment, plans: [Plan]) -> Bool {
   window.start >= from
@@ -116,14 +73,11 @@ proof fn next_wins_tie(
   require worth(rival, plans, shocks, terms) >= best_total(plans, from)
   claim window == rival or wins_tie(window, rival, shocks)
 
-  if rival.start < window.start {
-    prove not keeps_tie_at(rival.start, plans, shocks, terms)
-  } else if rival.start > window.start {
-    prove worth(rival, plans, shocks, terms)
-      <= best_total(plans, rival.start)
-      <= best_total(plans, window.start + 1us)
-    prove is_at_shock(window.start, shocks)
-  }
+  // An earlier rival that opened at a shock would have been kept as a plan, and would be next.
+  prove if rival.start < window.start { not is_at_shock(rival.start, shocks) }
+
+  // If a later rival recovers as much, the plan was kept only because it opens at a shock.
+  prove if rival.start > window.start { is_at_shock(window.start, shocks) }
 }
 
 proof fn chain_is_preferred(
@@ -144,12 +98,8 @@ proof fn chain_is_preferred(
   claim are_preferred(windows, rivals, shocks)
   decreases windows.size
 
-  prove (windows.size == 0) == (best_total(plans, from) == 0)
-  prove (rivals.size == 0) == (best_total(plans, from) == 0)
-
   if windows.size > 0 {
     if windows[0] == rivals[0] {
-      prove worth(windows[0], plans, shocks, terms) == best_total(plans, from)
       chain_is_preferred(windows[1..], rivals[1..], windows[0].end, plans, shocks, terms)
     } else {
       if rivals.size > 1 { rivals_are_bounded(rivals[1..], plans, shocks, terms) }
