@@ -13,6 +13,9 @@
 4. No other windows that the contract allows would recover more.
 5. The chosen windows never recover less than simply starting at the first shock.
 6. Recovered and retained cents add up to the total loss.
+7. Neither the order of the rows nor the zones that their times are written in change a window or an amount.
+8. The calculation finishes without overflow on any input that's accepted.
+9. The text report's rows add up to its totals, and agree with the JSON.
 
 ## Other rules
 - A window that would recover nothing isn't an event, and its losses are left outside.

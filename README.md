@@ -56,21 +56,28 @@ A window includes the moment at which it opens, and not the one at which it clos
 
 "Starting at the first shock" opens a full window at each region's first shock, and then at each shock that isn't yet covered.
 
-The exit code is 0 for a report, 1 for a mistake in the input, 2 for a wrong option or a file that can't be read, and 3 if the report couldn't be written.
+The exit code is 0 for a report, 1 for a mistake in the input, 2 for a wrong option or a file that can't be read, and 3 if the report couldn't be written. A pipe that's closed early, as by `| head`, ends it quietly with 141.
 
 ## What's proved
-These hold for any shocks and terms, with or without `--allow-short`, whenever the calculation returns an answer:
+These hold for any shocks that the reader accepts and any terms, with or without `--allow-short`. They start from the shocks as they were read, and stop at the figures that are handed to a report.
 - Windows in one region never overlap, have a length that the terms allow, and don't open before its first shock.
 - Each shock is listed exactly once: in the event of its own region whose window covers it, or as left outside if none does.
-- Each event recovers its shocks' loss above the deductible, up to the ceiling, and never more than was lost.
-- No other windows that the terms allow recover more. So the chosen ones never recover less than starting at the first shock.
+- Each event recovers its shocks' loss above the deductible, up to the ceiling. That's always something, and never more than was lost.
+- No other windows that the terms allow recover more.
+- The figure for starting at the first shock is exactly what those windows recover, and the chosen ones never recover less, in each region and in total.
+- When several placements recover the most, the first window in which they differ decides. The earlier one wins if it opens at a shock, and otherwise the later does. If they open together, the one that closes later wins. A short window closes exactly where the next one opens.
+- The same shocks in another order give each region the same windows and totals.
 - Recovered and retained cents add up to the loss, for each event, for each region and in total.
 
+It's also proved that reading any text as CSV, placing the windows and composing either report all finish, and never overflow or panic. That doesn't limit their time, or rule out running out of memory.
+
 ## What's only tested
-- Reading the CSV and the options, matching the spellings of a region, and printing both reports.
-- The figure that's shown for starting at the first shock. It's only proved to be no more than what's recovered.
-- Which windows are chosen when several recover the same.
-- That the calculation finishes, and doesn't overflow. Input whose total loss wouldn't fit is refused, and arithmetic that isn't proved to fit is checked at run time.
+- That the CSV and the options are read rightly, that valid ones are accepted and bad ones refused, and that a region's spellings are matched.
+- That the reports show the proved figures. Both are read back on generated inputs: the JSON has to equal the calculation, and the text has to add up and agree with the JSON.
+- That times written in other zones give the same report, and that a file's shuffled rows are read as the same shocks.
+- The order in which regions are listed.
+- Reading files, writing the output, and each exit code.
+- A million shocks, through the built program.
 
 ## Speed
 A million shocks take 1 to 3 seconds, and 250 to 450 MB. The slow case is a long, unbroken run of paying events that ends in a far denser burst, where the work grows as the events times the shocks in the burst. Ten years of back-to-back events that ended in 100,000 shocks took 23 seconds and 1.4 GB.

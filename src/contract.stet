@@ -1,4 +1,4 @@
-// The contract: what an event pays, and which windows may be claimed.
+// The contract: what an event pays, which windows may be claimed, and which of those are chosen.
 
 pub type Cents = Int where it >= 0
 
