@@ -33,6 +33,9 @@ proof fn choice_ignores_order(windows: [Window], a: [Shock], b: [Shock], terms: 
   claim are_chosen(windows, b, terms)
 
   order_is_ignored(a, b, terms)
+
+  // The same windows are best for both lists, so the same ties have to be won.
+  prove are_best(windows, b, terms)
   prove every rivals: List<Window> {
     if are_best(rivals, b, terms) { are_preferred(windows, rivals, b) }
   }
