@@ -16,6 +16,17 @@ test "a region keeps its first spelling" {
     == ["Ōtaki", "Ōtaki", "Ōtaki", "Otaki"]
 }
 
+// Reads a row with each name, and returns the regions that the rows are put in.
+fn regions_of(names: [Text]) -> List<Text> {
+  rows = names.map(name => "2020-01-01T00:00:00Z,\"{name}\",1")
+  read_rows(rows.join("\n")).map(shock => shock.region)
+}
+
+test "a Turkish name in capitals is the same region" {
+  expect regions_of(["İzmir", "İZMİR", "izmir"]) == ["İzmir", "İzmir", "İzmir"]
+  expect regions_of(["Elazığ", "ELAZIĞ"]) == ["Elazığ", "Elazığ"]
+}
+
 test "a header alone has no shocks, and a missing column is refused" {
   expect read_rows("") == []
   expect read(each("", "time,region\n", "time;region;loss\n"), usual) fails BadLine {
