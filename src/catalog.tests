@@ -27,6 +27,36 @@ test "a Turkish name in capitals is the same region" {
   expect regions_of(["Elazığ", "ELAZIĞ"]) == ["Elazığ", "Elazığ"]
 }
 
+// Unicode's own rules come first, and then those of Turkish and Azerbaijani.
+fn in_each_case(name: Str) -> List<Text> {
+  [
+    unicode.upper(name),
+    unicode.lower(name),
+    unicode.upper(name.replace("i", "İ")),
+    unicode.lower(name.replace("İ", "i").replace("I", "ı")),
+  ]
+}
+
+test "no letter splits a region by its case, or by how its accents are encoded" {
+  var split = List<Text>()
+  for code in 0..0x2_0000 {
+    letter = Char.of(u32(code)) else continue
+    if not unicode.is_upper(letter) and not unicode.is_lower(letter) { continue }
+
+    name = "{letter}a{letter}"
+    spellings = [name] + in_each_case(name)
+    regions = regions_of(spellings + spellings.map(spelling => unicode.nfd(spelling)))
+    if regions.any(region => region != name) { split.push(name) }
+  }
+
+  expect split == []
+}
+
+test "names with different letters or accents are different regions" {
+  names = "abcçdefgğhiíîïjklmnoöōprsştuüvyzżαάи山川".char_list().map(letter => "{letter}")
+  expect regions_of(names) == names
+}
+
 test "a header alone has no shocks, and a missing column is refused" {
   expect read_rows("") == []
   expect read(each("", "time,region\n", "time;region;loss\n"), usual) fails BadLine {
