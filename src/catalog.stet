@@ -38,6 +38,12 @@ fn read_shock(reader: csv.Reader, terms: Terms) -> Shock {
   Shock { line, time: moment, region, loss }
 }
 
+// Names that differ only in case have the same key. Turkish pairs i with İ and ı with I, where
+// English pairs i with I, so all four count as one letter. `name_key` turns İ into an i and a dot.
+fn caseless_key(name: Str) -> Text {
+  unicode.name_key(name.replace("ı", "i")).replace("i\u{307}", "i")
+}
+
 // Returns a shock for each row. Their losses add up to an amount that fits in Cents.
 pub fn read(text: Str, terms: Terms) -> List<Shock> {
   claim if succeeds { losses_fit(result) }
@@ -59,7 +65,7 @@ pub fn read(text: Str, terms: Terms) -> List<Shock> {
       else fail BadLine { line: shock.line, problem: :too_much_loss }
 
     // A region that was split by a stray capital would get two deductibles and two ceilings.
-    shock.region = spellings.get_or_insert(unicode.name_key(shock.region), shock.region)
+    shock.region = spellings.get_or_insert(caseless_key(shock.region), shock.region)
     shocks.push(shock)
   }
 
