@@ -57,6 +57,15 @@ test "names with different letters or accents are different regions" {
   expect regions_of(names) == names
 }
 
+test "a name that only looks like an earlier one is refused" {
+  lookalike = each("North\u{a0}Coast", "North  Coast", "\u{feff}North Coast", "NORTH COAST\u{200b}")
+  expect regions_of(["North Coast", lookalike]) fails BadLine { line: 3, .. }
+}
+
+test "a name that can't be seen is blank" {
+  expect regions_of(["\u{200b}"]) fails BadLine { line: 2, problem: :blank_region }
+}
+
 test "a header alone has no shocks, and a missing column is refused" {
   expect read_rows("") == []
   expect read(each("", "time,region\n", "time;region;loss\n"), usual) fails BadLine {
