@@ -55,6 +55,7 @@ test "no letter splits a region by its case, or by how its accents are encoded" 
 test "names with different letters or accents are different regions" {
   names = "abcçdefgğhiíîïjklmnoöōprsştuüvyzżαάи山川".char_list().map(letter => "{letter}")
   expect regions_of(names) == names
+  expect regions_of(["West Port", "Westport"]) == ["West Port", "Westport"]
 }
 
 test "a name that only looks like an earlier one is refused" {
@@ -64,6 +65,40 @@ test "a name that only looks like an earlier one is refused" {
 
 test "a name that can't be seen is blank" {
   expect regions_of(["\u{200b}"]) fails BadLine { line: 2, problem: :blank_region }
+}
+
+// Returns every kind of space, and every character that isn't drawn at all.
+fn unseen_chars() -> List<Char> {
+  var found = List<Char>()
+  for code in 0..=0x10_ffff {
+    c = Char.of(u32(code)) else continue
+    if c.is_space() or unicode.is_default_ignorable(c) { found.push(c) }
+  }
+
+  found
+}
+
+fn expect_lookalikes(a: Text, b: Text) {
+  expect regions_of([a, b]) fails BadLine { line: 3, .. }
+  expect regions_of([b, a]) fails BadLine { line: 3, .. }
+}
+
+test "no character that can't be seen makes a region of its own" {
+  for c in unseen_chars() {
+    expect regions_of(["{c}"]) fails BadLine { line: 2, problem: :blank_region }
+    expect_lookalikes("a b", "A {c}B")
+    if c.is_space() {
+      expect regions_of(["a b", "{c}a b{c}"]) == ["a b", "a b"]
+      if c != ' ' { expect_lookalikes("a b", "a{c}b") }
+    } else {
+      expect_lookalikes("a b", "{c}a b")
+      expect_lookalikes("a b", "a b {c}")
+      expect_lookalikes("ab", "a{c}b")
+    }
+
+    // Some names need one, as Persian needs the non-joiner, so it's kept if it's always there.
+    expect regions_of(["a{c}b", "A{c}B", "a-b"]) == ["a{c}b", "a{c}b", "a-b"]
+  }
 }
 
 test "a header alone has no shocks, and a missing column is refused" {
