@@ -27,6 +27,7 @@
 - Times are kept to the microsecond, and any finer digits are dropped. Reports give them in UTC.
 - Regions are reported in the order in which they first appear, under their first spelling.
 - Accents count in a region's name, even where capitals usually drop them, so "Πάτρα" and "ΠΑΤΡΑ" are two regions. But i, I and the Turkish İ and ı are all one letter.
+- A region's name is blank, and refused, if it has only spaces and invisible characters.
 - One bad row refuses the whole input, with its line number. A header with no rows gives a report of zeros, but an empty input is refused.
 - A header that names a column twice is refused, even if that column would be ignored.
 - A fraction of a cent is refused, and never rounded.

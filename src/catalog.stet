@@ -10,6 +10,7 @@ pub table Problem | message: Str {
   bad_time        | "the time needs seconds and a zone, as in 2011-02-22T12:51:42+13:00"
   too_late        | "a window that opened at this time would close after the year 9999"
   blank_region    | "the region is blank"
+  lookalike       | "the region differs from an earlier one only in spacing or invisible characters"
   bad_loss        | "the loss has to be 0 or more in whole cents, with no commas, as in 1250.50"
   too_much_loss   | "the losses add up to more than 92,233,720,368,547,758.07"
 }
@@ -24,24 +25,47 @@ fn cell(reader: csv.Reader, column: Str) -> Str {
   unicode.trim(reader.get(column) else panic("the header was checked"))
 }
 
-fn read_shock(reader: csv.Reader, terms: Terms) -> Shock {
+// Names that differ only in case have the same key. Turkish pairs i with İ and ı with I, where
+// English pairs i with I, so all four count as one letter. `name_key` turns İ into an i and a dot.
+fn caseless_key(name: Str) -> Text {
+  unicode.name_key(name.replace("ı", "i")).replace("i\u{307}", "i")
+}
+
+// Names also share this key if they differ in their spacing, or in characters that aren't drawn.
+fn appearance_key(name: Str) -> Text {
+  var drawn = ""
+  for c in caseless_key(name).chars {
+    if not unicode.is_default_ignorable(c) { drawn.push_char(c) }
+  }
+
+  unicode.words(drawn).join(" ")
+}
+
+// Returns the first spelling of the row's region, which `spellings` keeps by its appearance. A
+// region that was split by a stray capital or space would get two deductibles and two ceilings.
+fn read_region(reader: csv.Reader, edit spellings: Map<Text, Text>) -> Text {
+  name = cell(reader, "region")
+  key = appearance_key(name)
+  if key.is_empty() { fail BadLine { line: reader.line, problem: :blank_region } }
+
+  first = spellings.get_or_insert(key, name)
+  if first != name and caseless_key(first) != caseless_key(name) {
+    fail BadLine { line: reader.line, problem: :lookalike }
+  }
+
+  first
+}
+
+fn read_shock(reader: csv.Reader, terms: Terms, edit spellings: Map<Text, Text>) -> Shock {
   line = reader.line
   moment = time.parse(cell(reader, "time")) else fail BadLine { line, problem: :bad_time }
 
   // Such a window's end couldn't be printed.
   if ShockTime.of(moment + terms.length()) is none { fail BadLine { line, problem: :too_late } }
 
-  region = cell(reader, "region")
-  if region.is_empty() { fail BadLine { line, problem: :blank_region } }
-
+  region = read_region(reader, edit spellings)
   loss = money.parse(cell(reader, "loss")) else fail BadLine { line, problem: :bad_loss }
   Shock { line, time: moment, region, loss }
-}
-
-// Names that differ only in case have the same key. Turkish pairs i with İ and ı with I, where
-// English pairs i with I, so all four count as one letter. `name_key` turns İ into an i and a dot.
-fn caseless_key(name: Str) -> Text {
-  unicode.name_key(name.replace("ı", "i")).replace("i\u{307}", "i")
 }
 
 // Returns a shock for each row. Their losses add up to an amount that fits in Cents.
@@ -60,12 +84,10 @@ pub fn read(text: Str, terms: Terms) -> List<Shock> {
   while reader.next() {
     invariant total == total_loss(shocks)
 
-    var shock = read_shock(reader, terms)
+    shock = read_shock(reader, terms, edit spellings)
     total = total.checked_add(shock.loss)
       else fail BadLine { line: shock.line, problem: :too_much_loss }
 
-    // A region that was split by a stray capital would get two deductibles and two ceilings.
-    shock.region = spellings.get_or_insert(caseless_key(shock.region), shock.region)
     shocks.push(shock)
   }
 

@@ -60,7 +60,7 @@ test "names with different letters or accents are different regions" {
 
 test "a name that only looks like an earlier one is refused" {
   lookalike = each("North\u{a0}Coast", "North  Coast", "\u{feff}North Coast", "NORTH COAST\u{200b}")
-  expect regions_of(["North Coast", lookalike]) fails BadLine { line: 3, .. }
+  expect regions_of(["North Coast", lookalike]) fails BadLine { line: 3, problem: :lookalike }
 }
 
 test "a name that can't be seen is blank" {
@@ -79,8 +79,10 @@ fn unseen_chars() -> List<Char> {
 }
 
 fn expect_lookalikes(a: Text, b: Text) {
-  expect regions_of([a, b]) fails BadLine { line: 3, .. }
-  expect regions_of([b, a]) fails BadLine { line: 3, .. }
+  for (first, second) in [(a, b), (b, a)] {
+    line = 3 + first.count("\n")
+    expect regions_of([first, second]) fails BadLine { line, problem: :lookalike }
+  }
 }
 
 test "no character that can't be seen makes a region of its own" {
