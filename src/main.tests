@@ -106,6 +106,24 @@ test "a mistake in the input exits with 1, and prints no report" with scenarios 
   })
 }
 
+test "a row that isn't UTF-8 is refused with its line" with scenarios {
+  rows = "time,region,loss\n2020-01-01T00:00:00Z,Maule,1\n2020-01-01T00:00:00Z,Biob"
+  with_tool(() => {
+    write_file("latin1", concat([rows, [u8(0xed)], "o,1\n"]))
+    expect run_command("latin1 {layer}") == refusal(1, "line 3: the text isn't UTF-8")
+  })
+}
+
+const bad_time =
+  "the time has to exist, and have seconds and a zone, as in 2011-02-22T12:51:42+13:00"
+
+test "a date that doesn't exist isn't blamed only on its seconds and zone" with scenarios {
+  with_tool(() => {
+    expect run_command(layer, input: "time,region,loss\n2021-02-29T00:00:00Z,A,1\n")
+      == refusal(1, "line 2: {bad_time}")
+  })
+}
+
 test "a wrong option or a missing file exits with 2" with scenarios {
   with_tool(() => {
     expect run_command("x {layer}") == refusal(2, "\"x\": no such file or folder")
