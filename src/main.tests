@@ -203,21 +203,26 @@ fn Case.shocks(self) -> List<Shock> {
 
 fn amount(cents: Int) -> Text { "{cents / 100}.{(cents % 100).zero_pad(2)}" }
 
-// Runs the tool on this case, and returns what it printed.
-fn Case.report(self, as_json: Bool = false) -> Text {
-  var input = "time,region,loss\n"
+// Returns the header, and then a line for each row.
+fn Case.lines(self) -> List<Text> {
+  var lines: List<Text> = ["time,region,loss"]
   for at, shock in @shocks() {
     local_time = time.Timestamp.of(shock.time).format_with_offset(@rows[at].zone)
-    input.add("{local_time},{@rows[at].place.cell},{amount(shock.loss)}\n")
+    lines.push("{local_time},{@rows[at].place.cell},{amount(shock.loss)}")
   }
 
+  lines
+}
+
+// Runs the tool on this case, and returns what it printed.
+fn Case.report(self, as_json: Bool = false) -> Text {
   terms = @terms()
   var options =
     "--hours {@hours} --deductible {amount(terms.deductible)} --ceiling {amount(terms.ceiling)}"
   if @allows_short { options.add(" --allow-short") }
   if as_json { options.add(" --json") }
 
-  outcome = run_command(options, input: input)
+  outcome = run_command(options, input: @lines().join("\n") + "\n")
   expect outcome.exit_code == 0 and outcome.stderr == ""
   outcome.stdout
 }
@@ -322,5 +327,46 @@ test "the same rows in another order give the same events" (drawn: Case, seed: I
     (as_drawn, _) = read_back.from_json(drawn.report(as_json: true))
     (shuffled, _) = read_back.from_json(Case { ..drawn, rows }.report(as_json: true))
     expect without_order(shuffled) == without_order(as_drawn)
+  })
+}
+
+// Returns a row with each kind of mistake, and what the user should be told if it's on this line.
+fn bad_rows(line: Int) -> List<(List<u8>, Text)> {
+  start = "2020-01-01T00:00:00Z"
+  bad_loss = "the loss has to be 0 or more in whole cents, with no commas, as in 1250.50"
+  too_late = "a window that opened at this time would close after the year 9999"
+  [
+    (concat([[u8(0xff)], "{start},A,1"]), "line {line}: the text isn't UTF-8"),
+    (concat(["{start},Ōtaki", [u8(0xed)], ",1"]), "line {line}: the text isn't UTF-8"),
+    (concat(["{start},A,1", [u8(0xc5)]]), "line {line}: the text isn't UTF-8"),
+    (concat(["2020-01-01T00:00:00,A,1"]), "line {line}: {bad_time}"),
+    (concat(["2020-31-01T00:00:00Z,A,1"]), "line {line}: {bad_time}"),
+    (concat(["2020-01-01T24:00:00Z,A,1"]), "line {line}: {bad_time}"),
+    (concat(["9999-12-31T23:00:00Z,A,1"]), "line {line}: {too_late}"),
+    (concat(["{start},,1"]), "line {line}: the region is blank"),
+    (concat(["{start},A,-1"]), "line {line}: {bad_loss}"),
+    (concat(["{start},A,0.001"]), "line {line}: {bad_loss}"),
+    (
+      concat(["{start},A,1,000"]),
+      "a row has a different number of cells than the header, on line {line}",
+    ),
+  ]
+}
+
+test "any bad row among good ones is refused, with its line and its mistake" (
+  drawn: Case,
+  position: Size,
+  has_crlf: Bool,
+) with scenarios {
+  lines = drawn.lines()
+  ending = if has_crlf { "\r\n" } else { "\n" }
+  above = 1 + position % lines.size
+  before = lines[..above].map(line => line + ending).join("")
+  after = lines[above..].map(line => ending + line).join("")
+  with_tool(() => {
+    for (row, message) in bad_rows(above + 1) {
+      write_file("damaged", concat([before, row, after]))
+      expect run_command("damaged --hours 1 --deductible 0 --ceiling 1") == refusal(1, message)
+    }
   })
 }
