@@ -35,7 +35,7 @@ Gained by placing the windows               9,600,000.00
 Here, leaving the foreshock outside lets the next two shocks share one deductible.
 
 ## Input
-The input is CSV, from a file or from standard input, with a row for each loss, in any order. Other columns are ignored.
+The input is CSV in UTF-8, from a file or from standard input, with a row for each loss, in any order. Other columns are ignored.
 
 | Column | What it holds |
 |-|-|
@@ -69,7 +69,7 @@ These hold for any shocks that the reader accepts and any terms, with or without
 - The same shocks in another order give each region the same windows and totals.
 - Recovered and retained cents add up to the loss, for each event, for each region and in total.
 
-It's also proved that reading any text as CSV, placing the windows and composing either report all finish, and never overflow or panic. That doesn't limit their time, or rule out running out of memory.
+It's also proved that reading any bytes as CSV, placing the windows and composing either report all finish, and never overflow or panic. That doesn't limit their time, or rule out running out of memory.
 
 ## What's only tested
 - That the CSV and the options are read rightly, that valid ones are accepted and bad ones refused, and that a region's spellings are matched.

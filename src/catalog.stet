@@ -6,8 +6,9 @@ import ./contract { Cents, Shock, ShockTime, Terms, losses_fit, total_loss }
 import ./money
 
 pub table Problem | message: Str {
+  not_utf8        | "the text isn't UTF-8"
   missing_column  | "the header needs the columns time, region and loss, with commas between them"
-  bad_time        | "the time needs seconds and a zone, as in 2011-02-22T12:51:42+13:00"
+  bad_time        | "the time has to exist, and have seconds and a zone, as in 2011-02-22T12:51:42+13:00"
   too_late        | "a window that opened at this time would close after the year 9999"
   blank_region    | "the region is blank"
   lookalike       | "the region differs from an earlier one only in spacing or invisible characters"
@@ -19,6 +20,13 @@ pub data BadLine { line: Size, problem: Problem }
 
 BadLine is Shown {
   fn text(self) -> Text { "line {@line}: {@problem.message}" }
+}
+
+fn decode(input: [u8]) -> Str {
+  if input.utf8() is some(text) { return text }
+
+  bad_at = input.find_invalid_utf8() else panic("the input isn't UTF-8")
+  fail BadLine { line: input[..bad_at].count(byte => byte == '\n') + 1, problem: :not_utf8 }
 }
 
 fn cell(reader: csv.Reader, column: Str) -> Str {
@@ -69,12 +77,12 @@ fn read_shock(reader: csv.Reader, terms: Terms, edit spellings: Map<Text, Text>)
 }
 
 // Returns a shock for each row. Their losses add up to an amount that fits in Cents.
-pub fn read(text: Str, terms: Terms) -> List<Shock> {
+pub fn read(input: [u8], terms: Terms) -> List<Shock> {
   claim if succeeds { losses_fit(result) }
   claim terminates
   claim never panics
 
-  var reader = csv.named_reader(text, ',')
+  var reader = csv.named_reader(decode(input), ',')
   reader.rename_columns(name => name.trim().lower_ascii())
   if not ["time", "region", "loss"].all(column => reader.names.has(column)) {
     fail BadLine { line: reader.line, problem: :missing_column }

@@ -45,9 +45,8 @@ fn Options.terms(self) -> Terms {
 // The ways that a run can fail. Each one holds the message for the user.
 type Failure = bad_input(Text) | read_failed(Text) | write_failed(Text)
 
-fn read_input(file: cli.FileOrDash?) -> Text {
-  bytes = io.reader_or_stdin(file?.path()).read_all() catch e { fail Failure.read_failed("{e}") }
-  bytes.into_text() else fail Failure.bad_input("the input isn't UTF-8")
+fn read_input(file: cli.FileOrDash?) -> List<u8> {
+  io.reader_or_stdin(file?.path()).read_all() catch e { fail Failure.read_failed("{e}") }
 }
 
 fn run(options: Options) {

@@ -102,7 +102,7 @@ test "a mistake in the input exits with 1, and prints no report" with scenarios 
       == refusal(1, "a row has a different number of cells than the header, on line 2")
 
     write_file("binary", [u8(0xff)])
-    expect run_command("binary {layer}") == refusal(1, "the input isn't UTF-8")
+    expect run_command("binary {layer}") == refusal(1, "line 1: the text isn't UTF-8")
   })
 }
 
