@@ -1,6 +1,7 @@
 // These tests run the real main on a simulated machine.
 import random
 import time
+import unicode
 import server/scenarios { CommandResult, run_command, start_command, write_file }
 import ./contract { Shock }
 import ./read_back { Figures, TextReport }
@@ -150,6 +151,7 @@ table Place    | title: Str      | cell: Str {
   plain        | "North Coast"   | "North Coast"
   quoted       | `Ōtaki, "East"` | `"Ōtaki, ""East"""`
   like_a_label | "Total"         | "Total"
+  turkish      | "Elazığ"        | "Elazığ"
 }
 
 // A drawn case spans 20 hours and 2 microseconds, so the last era reaches the end of the year 9999.
@@ -215,14 +217,17 @@ fn Case.lines(self) -> List<Text> {
 }
 
 // Runs the tool on this case, and returns what it printed.
-fn Case.report(self, as_json: Bool = false) -> Text {
+fn Case.report(self, as_json: Bool = false) -> Text { @report_on(@lines(), as_json) }
+
+// Runs the tool on these lines, with this case's terms.
+fn Case.report_on(self, lines: [Text], as_json: Bool) -> Text {
   terms = @terms()
   var options =
     "--hours {@hours} --deductible {amount(terms.deductible)} --ceiling {amount(terms.ceiling)}"
   if @allows_short { options.add(" --allow-short") }
   if as_json { options.add(" --json") }
 
-  outcome = run_command(options, input: @lines().join("\n") + "\n")
+  outcome = run_command(options, input: lines.join("\n") + "\n")
   expect outcome.exit_code == 0 and outcome.stderr == ""
   outcome.stdout
 }
@@ -327,6 +332,34 @@ test "the same rows in another order give the same events" (drawn: Case, seed: I
     (as_drawn, _) = read_back.from_json(drawn.report(as_json: true))
     (shuffled, _) = read_back.from_json(Case { ..drawn, rows }.report(as_json: true))
     expect without_order(shuffled) == without_order(as_drawn)
+  })
+}
+
+fn in_capitals(take settled: Settlement) -> Settlement {
+  for edit region in settled.regions {
+    region.name = unicode.upper(region.name)
+    for edit shock in region.outside { shock.region = region.name }
+    for edit event in region.events {
+      for edit shock in event.shocks { shock.region = region.name }
+    }
+  }
+
+  settled
+}
+
+// The proof about order doesn't reach this, since another first row gives a region another name.
+test "shuffled rows, with some in capitals, give the same events" (drawn: Case, seed: Int)
+    with scenarios {
+  var lines = drawn.lines(), rng = random.new(seed)
+  rng.shuffle(edit lines[1..])
+  for edit line in lines {
+    if rng.below(2) == 0 { line = unicode.upper(line) }
+  }
+
+  with_tool(() => {
+    (as_drawn, _) = read_back.from_json(drawn.report(as_json: true))
+    (mixed, _) = read_back.from_json(drawn.report_on(lines, as_json: true))
+    expect without_order(in_capitals(mixed)) == without_order(in_capitals(as_drawn))
   })
 }
 
