@@ -10,6 +10,16 @@ test "columns are found by name, and others are ignored" {
     == [Shock { line: 2, time: at_hour(2), region: "Bay, North", loss: 1250 }]
 }
 
+test "spaces of any kind around a cell are dropped" {
+  expect read_rows("\u{a0}1970-01-01T02:00:00Z\t,\u{3000}Bay\u{a0},1\u{202f}")
+    == [Shock { line: 2, time: at_hour(2), region: "Bay", loss: 100 }]
+}
+
+test "a leap second is read as the second after it" {
+  shocks = read_rows("2016-12-31T23:59:60.5Z,A,1\n2017-01-01T00:00:00.5Z,A,1")
+  expect shocks[0].time == shocks[1].time
+}
+
 test "a region keeps its first spelling" {
   rows = ["Ōtaki", " ōTAKI ", "O\u{304}taki", "Otaki"].map(name => "2020-01-01T00:00:00Z,{name},1")
   expect read_rows(rows.join("\n")).map(shock => shock.region)

@@ -29,6 +29,10 @@ test "no window opens before the first shock, and a tie goes to the earlier shoc
   expect best([(0, 60), (1, 60)]) == [hours(0, 72)]
 }
 
+test "an earlier shock lets a window open ahead of the main one, even if it lost nothing" {
+  expect best([(-1000, 0), (0, 60), (1, 60)]) == [hours(-71, 1), hours(1, 73)]
+}
+
 test "shocks at one instant stay together" {
   expect best([(0, 0), (100, 60), (100, 60)]) == [hours(100, 172)]
 }
