@@ -49,10 +49,10 @@ The input is CSV in UTF-8, from a file or from standard input, with a row for ea
 | `--hours N` | The length of a window, in whole hours |
 | `--deductible AMOUNT` | The part of each event's loss that isn't recovered |
 | `--ceiling AMOUNT` | The most that one event recovers, after the deductible |
-| `--allow-short` | Lets a window close early, so that another can open. Use it only if your contract does: shocks that are minutes apart can then be separate events |
+| `--allow-short` | Lets a window close early, so that another can open. Use it only if your contract does: every large shock can then be an event of its own |
 | `--json` | Prints JSON, with amounts in cents and a list of each event's shocks |
 
-A window includes the moment at which it opens, and not the one at which it closes. It may open at any time from its region's first shock on, even between shocks, so give each sequence its own file or its own region name. There's no limit on the number of events. NOTES.md has the open questions about these terms.
+A window includes the moment at which it opens, and not the one at which it closes. It may open at any time from its region's first shock on, even between shocks. So after any earlier row, even one with no loss, two shocks a second apart can be separate events. Give each sequence its own file or its own region name. There's no limit on the number of events. NOTES.md has the open questions about these terms.
 
 "Starting at the first shock" opens a full window at each region's first shock, and then at each shock that isn't yet covered.
 
@@ -65,19 +65,19 @@ These hold for any shocks that the reader accepts and any terms, with or without
 - Each event recovers its shocks' loss above the deductible, up to the ceiling. That's always something, and never more than was lost.
 - No other windows that the terms allow recover more.
 - The figure for starting at the first shock is exactly what those windows recover, and the chosen ones never recover less, in each region and in total.
-- When several placements recover the most, the first window in which they differ decides. The earlier one wins if it opens at a shock, and otherwise the later does. If they open together, the one that closes later wins. A short window closes exactly where the next one opens.
+- When several placements recover the most, and all their windows pay, the first window in which they differ decides. The earlier one wins if it opens at a shock, and otherwise the later does. If they open together, the one that closes later wins. A short window closes exactly where the next one opens.
 - The same shocks in another order give each region the same windows and totals.
 - Recovered and retained cents add up to the loss, for each event, for each region and in total.
 
 It's also proved that reading any bytes as CSV, placing the windows and composing either report all finish, and never overflow or panic. That doesn't limit their time, or rule out running out of memory.
 
 ## What's only tested
-- That the CSV and the options are read rightly, that valid ones are accepted and bad ones refused, and that a region's spellings are matched.
+- That the CSV and the options are read rightly, that valid ones are accepted and bad ones refused, and that a region's spellings are matched or refused. To the proofs, two names that aren't matched are simply two regions.
 - That the reports show the proved figures. Both are read back on generated inputs: the JSON has to equal the calculation, and the text has to add up and agree with the JSON.
-- That times written in other zones give the same report, and that a file's shuffled rows are read as the same shocks.
-- The order in which regions are listed.
+- That times written in other zones give the same report, and that a file's shuffled rows give the same events, even if another spelling of a region then comes first.
+- The order in which regions and shocks are listed.
 - Reading files, writing the output, and each exit code.
 - A million shocks, through the built program.
 
 ## Speed
-A million shocks take 1 to 3 seconds, and 250 to 450 MB. The slow case is a long, unbroken run of paying events that ends in a far denser burst, where the work grows as the events times the shocks in the burst. Ten years of back-to-back events that ended in 100,000 shocks took 23 seconds and 1.4 GB.
+A million shocks take 1 to 3 seconds, and 250 to 450 MB, or up to 5 seconds and 600 MB if each has a region of its own. The slow case is a long, unbroken run of paying events that ends in a far denser burst, where time and memory both grow as the events times the shocks in the burst. Before a burst of 100,000 shocks, 30 back-to-back events at the ceiling took under a second, and 1,217 of them (ten years of 72 hours) took about 35 seconds and 1.4 GB.
