@@ -52,20 +52,22 @@ The input is CSV in UTF-8, from a file or from standard input, with a row for ea
 | `--allow-short` | Lets a window close early, so that another can open. Use it only if your contract does: every large shock can then be an event of its own |
 | `--json` | Prints JSON, with amounts in cents and a list of each event's shocks |
 
-A window includes the moment at which it opens, and not the one at which it closes. It may open at any time from its region's first shock on, even between shocks. So after any earlier row, even one with no loss, two shocks a second apart can be separate events. Give each sequence its own file or its own region name. There's no limit on the number of events. NOTES.md has the open questions about these terms.
+A window includes the moment at which it opens, and not the one at which it closes. It may open at any time from its region's first loss on, even between shocks. So after any earlier loss, even of one cent, two shocks a second apart can be separate events. Give each sequence its own file or its own region name. There's no limit on the number of events.
 
-"Starting at the first shock" opens a full window at each region's first shock, and then at each shock that isn't yet covered.
+A row with a loss of 0 has no say in any window. It's still checked, listed and counted as a shock, in the event whose window covers it or else outside.
+
+"Starting at the first shock" opens a full window at each region's first loss, and then at each loss above 0 that isn't yet covered.
 
 The exit code is 0 for a report, 1 for a mistake in the input, 2 for a wrong option or a file that can't be read, and 3 if the report couldn't be written. A pipe that's closed early, as by `| head`, ends it quietly with 141.
 
 ## What's proved
 These hold for any shocks that the reader accepts and any terms, with or without `--allow-short`. They start from the shocks as they were read, and stop at the figures that are handed to a report.
-- Windows in one region never overlap, have a length that the terms allow, and don't open before its first shock.
-- Each shock is listed exactly once: in the event of its own region whose window covers it, or as left outside if none does.
+- Windows in one region never overlap, have a length that the terms allow, and don't open before its first loss above 0.
+- Each shock, even one with no loss, is listed exactly once: in the event of its own region whose window covers it, or as left outside if none does.
 - Each event recovers its shocks' loss above the deductible, up to the ceiling. That's always something, and never more than was lost.
 - No other windows that the terms allow recover more.
 - The figure for starting at the first shock is exactly what those windows recover, and the chosen ones never recover less, in each region and in total.
-- When several placements recover the most, and all their windows pay, the first window in which they differ decides. The earlier one wins if it opens at a shock, and otherwise the later does. If they open together, the one that closes later wins. A short window closes exactly where the next one opens.
+- When several placements recover the most, and all their windows pay, the first window in which they differ decides. The earlier one wins if it opens at a shock with a loss, and otherwise the later does. If they open together, the one that closes later wins. A short window closes exactly where the next one opens.
 - The same shocks in another order give each region the same windows and totals.
 - Recovered and retained cents add up to the loss, for each event, for each region and in total.
 

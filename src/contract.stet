@@ -62,9 +62,18 @@ pub spec fn has_allowed_length(window: Window, terms: Terms) -> Bool {
   if terms.allows_short { 0 < length <= full } else { length == full }
 }
 
-// A window has an allowed length, and doesn't open before the region's first shock.
+// A shock with no loss has no say in any window, so these two leave it out.
+pub spec fn has_loss_by(moment: Moment, shocks: [Shock]) -> Bool {
+  any shock in shocks { shock.loss > 0 and shock.time <= moment }
+}
+
+pub spec fn is_at_loss(moment: Moment, shocks: [Shock]) -> Bool {
+  any shock in shocks { shock.loss > 0 and shock.time == moment }
+}
+
+// A window has an allowed length, and doesn't open before the region's first loss.
 pub spec fn is_allowed(window: Window, shocks: [Shock], terms: Terms) -> Bool {
-  has_allowed_length(window, terms) and any shock in shocks { shock.time <= window.start }
+  has_allowed_length(window, terms) and has_loss_by(window.start, shocks)
 }
 
 // Each window closes by the time that any later one opens.
@@ -79,17 +88,13 @@ pub spec fn are_allowed(windows: [Window], shocks: [Shock], terms: Terms) -> Boo
   never_overlap(windows) and every window in windows { is_allowed(window, shocks, terms) }
 }
 
-pub spec fn is_at_shock(moment: Moment, shocks: [Shock]) -> Bool {
-  any shock in shocks { shock.time == moment }
-}
-
-// These are the windows of simply starting at the first shock: each opens at a shock and runs for
-// the full hours, none overlap, and no shock is left outside.
+// These are the windows of simply starting at the first shock: each opens at a loss and runs for
+// the full hours, none overlap, and no loss is left outside.
 pub spec fn are_simple(windows: [Window], shocks: [Shock], terms: Terms) -> Bool {
   never_overlap(windows)
-    and (every window in windows { is_at_shock(window.start, shocks) and is_full(window, terms) })
+    and (every window in windows { is_at_loss(window.start, shocks) and is_full(window, terms) })
     and every shock in shocks {
-      any window in windows { window.start <= shock.time < window.end }
+      shock.loss == 0 or any window in windows { window.start <= shock.time < window.end }
     }
 }
 
@@ -104,11 +109,11 @@ pub spec fn are_best(windows: [Window], shocks: [Shock], terms: Terms) -> Bool {
     }
 }
 
-// Of two windows, the earlier wins if it opens at a shock, and otherwise the later does. If they
+// Of two windows, the earlier wins if it opens at a loss, and otherwise the later does. If they
 // open together, the one that closes later wins.
 pub spec fn wins_tie(window: Window, rival: Window, shocks: [Shock]) -> Bool {
   if window.start == rival.start { return window.end > rival.end }
-  (window.start < rival.start) == is_at_shock(min(window.start, rival.start), shocks)
+  (window.start < rival.start) == is_at_loss(min(window.start, rival.start), shocks)
 }
 
 // The two lists are the same, or `windows` wins the tie where they first differ.

@@ -3,18 +3,19 @@ part proofs/placement, proofs/ties
 
 import ./contract {
   Cents, Shock, ShockTime, Terms, Window, are_allowed, are_best, are_chosen, are_cut_only_by_next,
-  are_preferred, are_simple, has_allowed_length, is_allowed, is_at_shock, is_full, paid_for,
-  total_loss, total_paid, wins_tie,
+  are_preferred, are_simple, has_allowed_length, has_loss_by, is_allowed, is_at_loss, is_full,
+  paid_for, total_loss, total_paid, wins_tie,
 }
 import ./timeline { Timeline, loss_before, loss_splits }
 
-// The simple way: open a window at the first shock, and then at each shock that isn't yet covered.
+// The simple way: open a window at the first loss, and then at each loss that isn't yet covered.
 pub fn simple_windows(timeline: Timeline, terms: Terms) -> List<Window> {
   claim are_simple(result, timeline.shocks, terms)
   claim are_allowed(result, timeline.shocks, terms)
 
   var windows = List<Window>()
   for shock in timeline.shocks {
+    if shock.loss == 0 { continue }
     if windows.last() is some(last) and shock.time < last.end { continue }
     windows.push(terms.full_window(shock.time))
   }
@@ -130,66 +131,61 @@ fn best_plan_at(start: ShockTime, plans: [Plan], timeline: Timeline, terms: Term
 }
 
 // Returns the latest start before `start` that's worth trying. A window loses nothing by sliding
-// later until it opens at a shock or closes where a plan opens, so only those starts are tried.
+// later until it opens at a loss or closes where a plan opens, so only those starts are tried.
 fn previous_start(start: ShockTime, plans: [Plan], timeline: Timeline, terms: Terms) -> ShockTime? {
   proved require are_ordered(plans)
-  claim if result is some(previous) {
-    previous < start and any shock in timeline.shocks { shock.time <= previous }
-  }
-
-  claim if result is none {
-    every shock in timeline.shocks { shock.time >= start }
-  }
-
+  claim if result is some(previous) { previous < start and has_loss_by(previous, timeline.shocks) }
+  claim if result is none { not has_loss_by(start - 1us, timeline.shocks) }
   claim if result is some(previous) { is_gap(previous, start, plans, timeline.shocks, terms) }
 
-  shock = try timeline.shocks.get(timeline.count_before(start) - 1)
-  plan = plans.get(count_from(plans, start + terms.length())) else return shock.time
-  max(shock.time, plan.window.start - terms.length())
+  last_loss = try timeline.last_loss_before(start)
+  plan = plans.get(count_from(plans, start + terms.length())) else return last_loss
+  max(last_loss, plan.window.start - terms.length())
 }
 
 // Says whether a plan should be preferred to the later ones. An earlier window wins a tie, so that
 // a main shock isn't left outside in favor of its aftershock. But it has to pay, and to open at a
-// shock: otherwise every plan would have an equal one a window earlier, back to the first shock.
+// loss: otherwise every plan would have an equal one a window earlier, back to the first loss.
 fn is_worth_keeping(plan: Plan, plans: [Plan], timeline: Timeline) -> Bool {
   proved require are_ordered(plans)
 
   most = most_from(plans, plan.window.start)
   if plan.total != most { return plan.total > most }
-  plan.total > most_from(plans, plan.window.end) and timeline.has_shock_at(plan.window.start)
+  plan.total > most_from(plans, plan.window.end) and timeline.has_loss_at(plan.window.start)
 }
 
-// Works backward from the last shock to the first, so that each start can build on the later ones.
+// Works backward from the last loss to the first, so that each start can build on the later ones.
 fn find_plans(timeline: Timeline, terms: Terms) -> List<Plan> {
   claim are_sound(result, timeline.shocks, terms)
-  claim every shock in timeline.shocks { are_unbeaten(result, shock.time, timeline.shocks, terms) }
+  claim are_unbeaten_from_first_loss(result, timeline.shocks, terms)
   claim break_ties(result, timeline.shocks, terms)
-  claim every shock in timeline.shocks { keeps_tie_at(shock.time, result, timeline.shocks, terms) }
+  claim every shock in timeline.shocks {
+    shock.loss == 0 or keeps_tie_at(shock.time, result, timeline.shocks, terms)
+  }
 
   var plans = List<Plan>()
-  var next: ShockTime? = timeline.shocks.last()?.time
+  var next: ShockTime? = timeline.shocks.last_where(shock => shock.loss > 0)?.time
   while next is some(start) {
     // The plans so far can all be recovered.
     invariant are_sound(plans, timeline.shocks, terms)
 
     // No window that opens after `next` beats them.
     invariant if next is some(moment) { are_unbeaten(plans, moment + 1us, timeline.shocks, terms) }
-    invariant if next is none {
-      every shock in timeline.shocks { are_unbeaten(plans, shock.time, timeline.shocks, terms) }
-    }
+    invariant if next is none { are_unbeaten_from_first_loss(plans, timeline.shocks, terms) }
 
     invariant if next is some(moment) {
-      open_after(plans, moment) and any shock in timeline.shocks { shock.time <= moment }
+      open_after(plans, moment) and has_loss_by(moment, timeline.shocks)
     }
 
     // Each tie so far has gone the right way.
     invariant break_ties(plans, timeline.shocks, terms)
     invariant every shock in timeline.shocks {
-      (next is some(moment) and shock.time <= moment)
+      shock.loss == 0
+        or (next is some(moment) and shock.time <= moment)
         or keeps_tie_at(shock.time, plans, timeline.shocks, terms)
     }
 
-    // Each start is earlier than the last, and none is before the first shock.
+    // Each start is earlier than the last, and none is before the first loss.
     decreases if next is some(moment) { (moment - timeline.shocks[0].time).micros() + 1 } else { 0 }
 
     plan = best_plan_at(start, plans, timeline, terms)
@@ -207,7 +203,7 @@ fn find_plans(timeline: Timeline, terms: Terms) -> List<Plan> {
 // Returns the windows that recover the most, in order of time. Each of them pays something.
 pub fn best_windows(timeline: Timeline, terms: Terms) -> List<Window> {
   // **Allowed windows.** Windows never overlap, have an allowed length, and don't open before the
-  // first shock.
+  // first loss.
   claim are_allowed(result, timeline.shocks, terms)
   claim every window in result { paid_for(window, timeline.shocks, terms) > 0 }
 

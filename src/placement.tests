@@ -6,9 +6,14 @@ fn best(rows: [(Int, Int)], terms: Terms = usual) -> List<Window> {
   best_windows(Timeline(shocks_of(rows)), terms)
 }
 
-test "the simple way opens each window at the first shock that isn't covered" {
+test "the simple way opens each window at the first loss that isn't covered" {
   timeline = Timeline(shocks_of([(0, 1), (71, 1), (72, 1), (200, 1), (200, 1)]))
   expect simple_windows(timeline, usual) == [hours(0, 72), hours(72, 144), hours(200, 272)]
+}
+
+test "the simple way opens no window at a shock that lost nothing" {
+  timeline = Timeline(shocks_of([(-5, 0), (0, 1), (80, 0), (100, 0), (100, 1), (300, 0)]))
+  expect simple_windows(timeline, usual) == [hours(0, 72), hours(100, 172)]
 }
 
 test "no window opens unless it pays" {
@@ -25,16 +30,21 @@ test "a window opens between shocks to make room for another" {
   expect best([(0, 60), (140, 60), (150, 60)]) == [hours(0, 72), hours(78, 150), hours(150, 222)]
 }
 
-test "no window opens before the first shock, and a tie goes to the earlier shock" {
+test "no window opens before the first loss, and a tie goes to the earlier shock" {
   expect best([(0, 60), (1, 60)]) == [hours(0, 72)]
 }
 
-test "an earlier shock lets a window open ahead of the main one, even if it lost nothing" {
-  expect best([(-1000, 0), (0, 60), (1, 60)]) == [hours(-71, 1), hours(1, 73)]
+test "an earlier shock lets a window open ahead of the main one only if it lost something" {
+  expect best([(-1000, 0), (0, 60), (1, 60)]) == [hours(0, 72)]
+  expect best([(-1000, 1), (0, 60), (1, 60)]) == [hours(-71, 1), hours(1, 73)]
+}
+
+test "a shock that lost nothing doesn't win a tie" {
+  expect best([(0, 60), (140, 0), (150, 60)]) == [hours(0, 72), hours(150, 222)]
 }
 
 test "shocks at one instant stay together" {
-  expect best([(0, 0), (100, 60), (100, 60)]) == [hours(100, 172)]
+  expect best([(0, 1), (100, 60), (100, 60)]) == [hours(100, 172)]
 }
 
 const short = Terms { ..usual, allows_short: true }
@@ -84,8 +94,10 @@ fn model_most_by_hour(rows: Rows, terms: Terms) -> List<Int> {
   most
 }
 
+fn model_loss_hours(rows: Rows) -> List<Hour> { rows.filter(row => row.1 > 0).map(row => row.0) }
+
 fn model_most(rows: Rows, terms: Terms) -> Int {
-  first = rows.map(row => row.0).min() else return 0
+  first = model_loss_hours(rows).min() else return 0
   model_most_by_hour(rows, terms)[first]
 }
 
@@ -93,7 +105,7 @@ fn model_most(rows: Rows, terms: Terms) -> Int {
 // them by the rules for ties in NOTES.md.
 fn model_windows(rows: Rows, terms: Terms) -> List<Window> {
   most = model_most_by_hour(rows, terms)
-  var windows = List<Window>(), from: Int = rows.map(row => row.0).min() else return []
+  var windows = List<Window>(), from: Int = model_loss_hours(rows).min() else return []
   while most[from] > 0 {
     var tied = List<(Int, Int)>()
     for start in from..15 {
@@ -103,8 +115,8 @@ fn model_windows(rows: Rows, terms: Terms) -> List<Window> {
       }
     }
 
-    at_shock = tied.first_where(((start, _)) => rows.any(row => row.0 == start))
-    (opens, _) = at_shock else tied[tied.size - 1]
+    at_loss = tied.first_where(((start, _)) => model_loss_hours(rows).any(hour => hour == start))
+    (opens, _) = at_loss else tied[tied.size - 1]
     (_, closes) = tied.last_where(((start, _)) => start == opens) else panic("it's listed")
     windows.push(hours(opens, closes))
     from = closes
@@ -126,7 +138,7 @@ test "the windows are allowed, all pay, and recover as much as a plain search fi
     is_cut_by_next = windows.get(at + 1)?.start == window.end
     expect window.start < window.end <= window.start + length * 1h
     expect window.end - window.start == length * 1h or (allows_short and is_cut_by_next)
-    expect rows.any(row => at_hour(row.0) <= window.start)
+    expect rows.any(row => row.1 > 0 and at_hour(row.0) <= window.start)
     expect at == 0 or windows[at - 1].end <= window.start
   }
 

@@ -3,7 +3,7 @@ part proofs/order, proofs/settlement
 
 import ./contract {
   Cents, Shock, Terms, Window, are_allowed, are_best, are_chosen, are_cut_only_by_next,
-  are_preferred, are_simple, is_at_shock, loss_between, losses_fit, paid_for, payment, total_loss,
+  are_preferred, are_simple, is_at_loss, loss_between, losses_fit, paid_for, payment, total_loss,
   total_paid,
 }
 import ./placement

@@ -76,16 +76,16 @@ test "each loss is counted once, the cents add up, and the simple way does no be
   expect settled.amounts == Amounts { loss, recovered, retained: loss - recovered }
 }
 
-// Makes an event of the earliest shock that's left and all within its hours, until none is left.
+// Makes an event of the earliest loss that's left and all within its hours, until none is left.
 fn model_simple_recovery(rows: [(Place, Hour, SmallLoss)], terms: Terms) -> Int {
-  first = rows.map(row => row.1).min() else return 0
+  first = rows.filter(row => row.2 > 0).map(row => row.1).min() else return 0
   end = first + terms.hours
   loss = rows.filter(row => row.1 < end).sum(row => Int(row.2))
   (loss - terms.deductible).clamp(0, terms.ceiling)
     + model_simple_recovery(rows.filter(row => row.1 >= end), terms)
 }
 
-test "the simple recovery is that of starting at each region's first shock" (
+test "the simple recovery is that of starting at each region's first loss" (
   rows: List<(Place, Hour, SmallLoss)>,
   length: SmallHours,
   deductible: SmallLoss,

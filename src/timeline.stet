@@ -1,6 +1,6 @@
 // One region's shocks in order of time, with running totals that give any window's loss quickly.
 import ./contract {
-  Cents, Shock, ShockTime, Window, is_at_shock, loss_between, losses_fit, total_loss,
+  Cents, Shock, ShockTime, Window, is_at_loss, loss_between, losses_fit, total_loss,
 }
 
 pub type Timeline { pub readonly shocks: List<Shock>, totals: List<Cents> }
@@ -36,10 +36,26 @@ pub fn Timeline.count_before(self, moment: Moment) -> Size {
   @shocks.partition_point(shock => shock.time < moment)
 }
 
-pub fn Timeline.has_shock_at(self, moment: Moment) -> Bool {
-  claim result == is_at_shock(moment, @shocks)
+pub fn Timeline.has_loss_at(self, moment: ShockTime) -> Bool {
+  claim result == is_at_loss(moment, @shocks)
 
-  @shocks.get(@count_before(moment)) is some(shock) and shock.time == moment
+  at = @count_before(moment)
+  shock = @shocks.get(at) else return false
+  shock.time == moment and (shock.loss > 0 or @total_before(moment + 1us) > @totals[at])
+}
+
+// Returns the time of the last loss before `moment`, passing over shocks that lost nothing.
+pub fn Timeline.last_loss_before(self, moment: Moment) -> ShockTime? {
+  claim if result is some(time) { time < moment and is_at_loss(time, @shocks) }
+  claim every shock in @shocks {
+    if shock.loss > 0 and shock.time < moment { result is some(time) and shock.time <= time }
+  }
+
+  count = @count_before(moment)
+  last = try @shocks.get(count - 1)
+  if last.loss > 0 { return last.time }  // This usually saves the second search.
+
+  @shocks.get(@totals.partition_point(total => total < @totals[count]) - 1)?.time
 }
 
 fn Timeline.total_before(self, moment: Moment) -> Cents {

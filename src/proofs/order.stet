@@ -1,10 +1,10 @@
 // The lemmas that show that the order of the shocks doesn't matter.
 part of settlement
 
-// The two lists have shocks at the same times, and the same loss in any window.
+// The two lists have losses at the same times, and the same loss in any window.
 spec fn are_alike(a: [Shock], b: [Shock]) -> Bool {
   total_loss(a) == total_loss(b)
-    and (every moment: Moment { is_at_shock(moment, a) == is_at_shock(moment, b) })
+    and (every moment: Moment { is_at_loss(moment, a) == is_at_loss(moment, b) })
     and every window: Window {
       loss_between(a, window.start, window.end) == loss_between(b, window.start, window.end)
     }
@@ -24,8 +24,13 @@ proof fn order_is_ignored(a: [Shock], b: [Shock], terms: Terms) {
     total_paid(windows, a, terms) == total_paid(windows, b, terms)
   }
 
-  prove every shock in a { is_at_shock(shock.time, a) and is_at_shock(shock.time, b) }
-  prove every shock in b { is_at_shock(shock.time, b) and is_at_shock(shock.time, a) }
+  prove every shock in a {
+    shock.loss == 0 or (is_at_loss(shock.time, a) and is_at_loss(shock.time, b))
+  }
+
+  prove every shock in b {
+    shock.loss == 0 or (is_at_loss(shock.time, b) and is_at_loss(shock.time, a))
+  }
 }
 
 proof fn choice_ignores_order(windows: [Window], a: [Shock], b: [Shock], terms: Terms) {
@@ -61,7 +66,8 @@ proof fn rows_describe_region(name: Text, shocks: [Shock]) {
   spec rows = shocks.map(row_of)
   claim total_loss(own) == rows.sum(row => if row.region == name { row.loss } else { 0 })
   claim every moment: Moment {
-    is_at_shock(moment, own) == any row in rows { row.region == name and row.time == moment }
+    is_at_loss(moment, own)
+      == any row in rows { row.region == name and row.loss > 0 and row.time == moment }
   }
 
   claim every window: Window {

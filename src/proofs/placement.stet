@@ -70,11 +70,18 @@ spec fn are_unbeaten(plans: [Plan], from: Moment, shocks: [Shock], terms: Terms)
   }
 }
 
-// Between these two starts, no window opens at a shock or closes where a plan opens.
-spec fn is_gap(early: Moment, late: Moment, plans: [Plan], shocks: [Shock], terms: Terms) -> Bool {
-  (every shock in shocks { not (early < shock.time < late) }) and every plan in plans {
-    not (early + terms.length() < plan.window.start < late + terms.length())
+spec fn are_unbeaten_from_first_loss(plans: [Plan], shocks: [Shock], terms: Terms) -> Bool {
+  every shock in shocks {
+    shock.loss == 0 or are_unbeaten(plans, shock.time, shocks, terms)
   }
+}
+
+// Between these two starts, no window opens at a loss or closes where a plan opens.
+spec fn is_gap(early: Moment, late: Moment, plans: [Plan], shocks: [Shock], terms: Terms) -> Bool {
+  (every shock in shocks { shock.loss == 0 or not (early < shock.time < late) })
+    and every plan in plans {
+      not (early + terms.length() < plan.window.start < late + terms.length())
+    }
 }
 
 proof fn best_total_is_level(plans: [Plan], early: Moment, late: Moment) {
@@ -256,7 +263,7 @@ spec fn lasts_until(
 
 proof fn rivals_are_bounded(rivals: [Window], plans: [Plan], shocks: [Shock], terms: Terms) {
   require are_ordered(plans), are_allowed(rivals, shocks, terms), rivals.size > 0
-  require every shock in shocks { are_unbeaten(plans, shock.time, shocks, terms) }
+  require are_unbeaten_from_first_loss(plans, shocks, terms)
   claim total_paid(rivals, shocks, terms) <= best_total(plans, rivals[0].start)
 
   if rivals.size > 1 { rivals_are_bounded(rivals[1..], plans, shocks, terms) }
@@ -264,7 +271,7 @@ proof fn rivals_are_bounded(rivals: [Window], plans: [Plan], shocks: [Shock], te
 
 proof fn no_rivals_pay_more(rivals: [Window], plans: [Plan], shocks: [Shock], terms: Terms) {
   require are_ordered(plans), are_allowed(rivals, shocks, terms)
-  require every shock in shocks { are_unbeaten(plans, shock.time, shocks, terms) }
+  require are_unbeaten_from_first_loss(plans, shocks, terms)
   claim total_paid(rivals, shocks, terms) <= (plans.last()?.total else 0)
 
   if rivals.size > 0 { rivals_are_bounded(rivals, plans, shocks, terms) }

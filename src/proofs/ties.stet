@@ -12,9 +12,9 @@ spec fn closes_last(plan: Plan, plans: [Plan], shocks: [Shock], terms: Terms) ->
   }
 }
 
-// The plan opens at a shock, or else any later start would recover less.
+// The plan opens at a loss, or else any later start would recover less.
 spec fn has_reason_to_open(plan: Plan, plans: [Plan], shocks: [Shock]) -> Bool {
-  is_at_shock(plan.window.start, shocks) or best_total(plans, plan.window.start + 1us) < plan.total
+  is_at_loss(plan.window.start, shocks) or best_total(plans, plan.window.start + 1us) < plan.total
 }
 
 spec fn break_ties(plans: [Plan], shocks: [Shock], terms: Terms) -> Bool {
@@ -56,8 +56,10 @@ spec fn follow(windows: [Window], plans: [Plan]) -> Bool {
 spec fn are_complete(plans: [Plan], shocks: [Shock], terms: Terms) -> Bool {
   are_sound(plans, shocks, terms)
     and break_ties(plans, shocks, terms)
-    and (every shock in shocks { are_unbeaten(plans, shock.time, shocks, terms) })
-    and every shock in shocks { keeps_tie_at(shock.time, plans, shocks, terms) }
+    and are_unbeaten_from_first_loss(plans, shocks, terms)
+    and every shock in shocks {
+      shock.loss == 0 or keeps_tie_at(shock.time, plans, shocks, terms)
+    }
 }
 
 proof fn next_wins_tie(
@@ -73,11 +75,11 @@ proof fn next_wins_tie(
   require worth(rival, plans, shocks, terms) >= best_total(plans, from)
   claim window == rival or wins_tie(window, rival, shocks)
 
-  // An earlier rival that opened at a shock would have been kept as a plan, and would be next.
-  prove if rival.start < window.start { not is_at_shock(rival.start, shocks) }
+  // An earlier rival that opened at a loss would have been kept as a plan, and would be next.
+  prove if rival.start < window.start { not is_at_loss(rival.start, shocks) }
 
-  // If a later rival recovers as much, the plan was kept only because it opens at a shock.
-  prove if rival.start > window.start { is_at_shock(window.start, shocks) }
+  // If a later rival recovers as much, the plan was kept only because it opens at a loss.
+  prove if rival.start > window.start { is_at_loss(window.start, shocks) }
 }
 
 proof fn chain_is_preferred(
