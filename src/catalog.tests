@@ -140,6 +140,12 @@ test "a bad row is refused with its line" {
   }
 }
 
+test "a row with no loss is checked like any other" {
+  expect read_rows("2021-02-29T00:00:00Z,A,0") fails BadLine { line: 2, problem: :bad_time }
+  expect read_rows("9999-12-29T00:00:00Z,A,0") fails BadLine { line: 2, problem: :too_late }
+  expect read_rows("2020-01-01T00:00:00Z,,0") fails BadLine { line: 2, problem: :blank_region }
+}
+
 test "every window has to close by the end of the year 9999" {
   expect read_rows("0000-01-01T00:00:00Z,A,1\n9999-12-28T23:59:59.999999Z,A,1").size == 2
   expect read_rows("9999-12-29T00:00:00Z,A,1") fails BadLine { line: 2, problem: :too_late }

@@ -10,7 +10,8 @@ SHOCKS = 1_000_000
 LENGTH = datetime.timedelta(hours=72)
 DEDUCTIBLE_CENTS, CEILING_CENTS = 100_000_000, 900_000_000
 
-# Aftershocks over ten years, most of them in the first days, and in no order.
+# Aftershocks over ten years, most of them in the first days, and in no order. Those of the first
+# ten minutes lose nothing, and nor does every seventh.
 random.seed(1)
 main_shock = datetime.datetime(2000, 1, 1)
 rows = {}
@@ -20,6 +21,8 @@ with open("in", "w") as file:
         time = main_shock + datetime.timedelta(hours=87_600 ** random.random() - 1)
         region = "North" if line % 10 else "South"
         cents = int(random.paretovariate(1.1) * 100_000)
+        if time < main_shock + datetime.timedelta(minutes=10) or line % 7 == 0:
+            cents = 0
         rows[line] = (time, region, cents)
         file.write(f"{time.isoformat()}Z,{region},{cents // 100}.{cents % 100:02}\n")
 
@@ -38,7 +41,9 @@ def parse_time(text):
 def check(report, allows_short):
     lines, recovered = [], 0
     for region in report["regions"]:
-        earliest = min(time for time, name, _ in rows.values() if name == region["name"])
+        earliest = min(
+            time for time, name, cents in rows.values() if name == region["name"] and cents > 0
+        )
         for event in region["events"]:
             opens, closes = parse_time(event["opens"]), parse_time(event["closes"])
             assert earliest <= opens < closes <= opens + LENGTH
