@@ -69,6 +69,7 @@ These hold for any shocks that the reader accepts and any terms, with or without
 - The figure for starting at the first shock is exactly what those windows recover, and the chosen ones never recover less, in each region and in total.
 - When several placements recover the most, and all their windows pay, the first window in which they differ decides. The earlier one wins if it opens at a shock with a loss, and otherwise the later does. If they open together, the one that closes later wins. A short window closes exactly where the next one opens.
 - The same shocks in another order give each region the same windows and totals.
+- Adding or removing shocks with no loss changes no region's windows or totals, and none of the overall totals, including the figures for starting at the first shock. A region that comes or goes with them has no events and no amounts.
 - Recovered and retained cents add up to the loss, for each event, for each region and in total.
 
 It's also proved that reading any bytes as CSV, placing the windows and composing either report all finish, and never overflow or panic. That doesn't limit their time, or rule out running out of memory.
@@ -77,6 +78,7 @@ It's also proved that reading any bytes as CSV, placing the windows and composin
 - That the CSV and the options are read rightly, that valid ones are accepted and bad ones refused, and that a region's spellings are matched or refused. To the proofs, two names that aren't matched are simply two regions.
 - That the reports show the proved figures. Both are read back on generated inputs: the JSON has to equal the calculation, and the text has to add up and agree with the JSON.
 - That times written in other zones give the same report, and that a file's shuffled rows give the same events, even if another spelling of a region then comes first.
+- That a row with no loss is checked like any other, and can give its region its spelling. The proof about such rows takes the regions' names as they were read.
 - The order in which regions and shocks are listed.
 - Reading files, writing the output, and each exit code.
 - A million shocks, through the built program.

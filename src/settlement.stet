@@ -74,6 +74,12 @@ spec fn is_settled(region: Region, shocks: [Shock], terms: Terms) -> Bool {
     }
 }
 
+spec fn have_distinct_names(regions: [Region]) -> Bool {
+  every j in 0..regions.size {
+    every i in 0..j { regions[i].name != regions[j].name }
+  }
+}
+
 // A report can add up the region's shocks, and the losses outside, without overflow.
 pub spec fn subtotals_fit(region: Region) -> Bool {
   losses_fit(region.outside)
@@ -165,9 +171,7 @@ pub fn settle(shocks: [Shock], terms: Terms) -> Settlement {
   // **One region each.** Every shock's region is listed once, and no other region is.
   claim every shock in shocks { result.regions.any(region => region.name == shock.region) }
   claim every region in result.regions { shocks.any(shock => shock.region == region.name) }
-  claim every j in 0..result.regions.size {
-    every i in 0..j { result.regions[i].name != result.regions[j].name }
-  }
+  claim have_distinct_names(result.regions)
 
   // **Settled regions.** Each region keeps the rules, on its own shocks and no others.
   claim every region in result.regions {
@@ -230,9 +234,54 @@ pub proof fn row_order_is_ignored(a: List<Shock>, b: List<Shock>, terms: Terms) 
     }
   }
 
+  permutation_filter(a.map(row_of), b.map(row_of), row => row.loss > 0)
   outcomes_agree(settle(a, terms).regions, settle(b, terms).regions, a, b, terms)
   same_regions(a, b)
   prove every region in settle(a, terms).regions {
     any other in settle(b, terms).regions { other.name == region.name }
   }
+}
+
+spec fn rows_with_loss(shocks: [Shock]) -> [Shock] {
+  shocks.map(row_of).filter(row => row.loss > 0)
+}
+
+// The two lists differ only in their order, and in rows with no loss.
+spec fn have_same_losses(a: [Shock], b: [Shock]) -> Bool {
+  is_permutation(rows_with_loss(a), rows_with_loss(b))
+}
+
+spec fn is_quiet(region: Region) -> Bool {
+  region.events.size == 0
+    and region.amounts == Amounts { loss: 0, recovered: 0, retained: 0 }
+    and region.simple_recovery == 0
+}
+
+// Each region has the same outcome among `others`, or else is missing there and has no windows and
+// no amounts.
+spec fn are_matched(regions: [Region], others: [Region]) -> Bool {
+  every region in regions {
+    (is_quiet(region) or any other in others { other.name == region.name })
+      and every other in others {
+        if other.name == region.name { have_same_outcome(region, other) }
+      }
+  }
+}
+
+// **No loss, no say.** Adding or removing rows with no loss changes no window and no amount.
+pub proof fn rows_with_no_loss_are_ignored(a: List<Shock>, b: List<Shock>, terms: Terms) {
+  require losses_fit(a), losses_fit(b), have_same_losses(a, b)
+  claim are_matched(settle(a, terms).regions, settle(b, terms).regions)
+  claim settle(a, terms).amounts == settle(b, terms).amounts
+  claim settle(a, terms).simple_recovery == settle(b, terms).simple_recovery
+
+  first = settle(a, terms).regions
+  second = settle(b, terms).regions
+  regions_are_matched(first, second, a, b, terms)
+  regions_are_matched(second, first, b, a, terms)
+  totals_agree(first, second)
+  prove total_loss(a)
+    == total_loss(rows_with_loss(a))
+    == total_loss(rows_with_loss(b))
+    == total_loss(b)
 }

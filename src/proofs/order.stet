@@ -1,4 +1,4 @@
-// The lemmas that show that the order of the shocks doesn't matter.
+// The lemmas that show that neither the order of the shocks nor those with no loss matter.
 part of settlement
 
 // The two lists have losses at the same times, and the same loss in any window.
@@ -54,7 +54,7 @@ proof fn same_regions(a: [Shock], b: [Shock]) {
 }
 
 proof fn regions_are_alike(name: Text, a: [Shock], b: [Shock]) {
-  require is_permutation(a.map(row_of), b.map(row_of))
+  require have_same_losses(a, b)
   claim are_alike(a.filter(shock => shock.region == name), b.filter(shock => shock.region == name))
 
   rows_describe_region(name, a)
@@ -63,11 +63,10 @@ proof fn regions_are_alike(name: Text, a: [Shock], b: [Shock]) {
 
 proof fn rows_describe_region(name: Text, shocks: [Shock]) {
   spec own = shocks.filter(shock => shock.region == name)
-  spec rows = shocks.map(row_of)
+  spec rows = rows_with_loss(shocks)
   claim total_loss(own) == rows.sum(row => if row.region == name { row.loss } else { 0 })
   claim every moment: Moment {
-    is_at_loss(moment, own)
-      == any row in rows { row.region == name and row.loss > 0 and row.time == moment }
+    is_at_loss(moment, own) == any row in rows { row.region == name and row.time == moment }
   }
 
   claim every window: Window {
@@ -116,7 +115,7 @@ proof fn simple_recovery_is_unique(first: Int, second: Int, shocks: [Shock], ter
 }
 
 proof fn outcomes_agree(first: [Region], second: [Region], a: [Shock], b: [Shock], terms: Terms) {
-  require is_permutation(a.map(row_of), b.map(row_of))
+  require have_same_losses(a, b)
   require every region in first {
     is_settled(region, a.filter(shock => shock.region == region.name), terms)
   }
@@ -139,5 +138,61 @@ proof fn outcomes_agree(first: [Region], second: [Region], a: [Shock], b: [Shock
       b.filter(shock => shock.region == name),
       terms,
     )
+  }
+}
+
+proof fn lossless_region_is_quiet(region: Region, shocks: [Shock], terms: Terms) {
+  require is_settled(region, shocks, terms), total_loss(shocks) == 0
+  claim is_quiet(region)
+}
+
+proof fn regions_are_matched(
+  first: [Region],
+  second: [Region],
+  a: [Shock],
+  b: [Shock],
+  terms: Terms,
+) {
+  require have_same_losses(a, b)
+  require every region in first {
+    is_settled(region, a.filter(shock => shock.region == region.name), terms)
+  }
+
+  require every region in second {
+    is_settled(region, b.filter(shock => shock.region == region.name), terms)
+  }
+
+  require every shock in b { second.any(region => region.name == shock.region) }
+  claim are_matched(first, second)
+
+  outcomes_agree(first, second, a, b, terms)
+  prove every region in first {
+    is_quiet(region) or any other in second { other.name == region.name }
+  } by {
+    name = region.name
+    if every other in second { other.name != name } {
+      regions_are_alike(name, a, b)
+      filter_none(b, shock => shock.region == name)
+      lossless_region_is_quiet(region, a.filter(shock => shock.region == name), terms)
+    }
+  }
+}
+
+// Takes the last region from `first`, and its match from `second`, until none is left.
+proof fn totals_agree(first: [Region], second: [Region]) {
+  require have_distinct_names(first), have_distinct_names(second)
+  require are_matched(first, second), are_matched(second, first)
+  claim first.sum(region => region.amounts.recovered)
+    == second.sum(region => region.amounts.recovered)
+  claim first.sum(region => region.simple_recovery) == second.sum(region => region.simple_recovery)
+  decreases first.size
+
+  if first.last() is some(last) {
+    rest = first[..first.size - 1]
+    if second.find_where(other => other.name == last.name) is some(at) {
+      totals_agree(rest, second[..at] + second[at + 1..])
+    } else {
+      totals_agree(rest, second)
+    }
   }
 }
