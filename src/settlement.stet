@@ -234,12 +234,10 @@ pub proof fn row_order_is_ignored(a: List<Shock>, b: List<Shock>, terms: Terms) 
     }
   }
 
+  // The same rows have the same losses, and those decide each region's outcome.
   permutation_filter(a.map(row_of), b.map(row_of), row => row.loss > 0)
   outcomes_agree(settle(a, terms).regions, settle(b, terms).regions, a, b, terms)
   same_regions(a, b)
-  prove every region in settle(a, terms).regions {
-    any other in settle(b, terms).regions { other.name == region.name }
-  }
 }
 
 spec fn rows_with_loss(shocks: [Shock]) -> [Shock] {

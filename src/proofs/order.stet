@@ -141,11 +141,6 @@ proof fn outcomes_agree(first: [Region], second: [Region], a: [Shock], b: [Shock
   }
 }
 
-proof fn lossless_region_is_quiet(region: Region, shocks: [Shock], terms: Terms) {
-  require is_settled(region, shocks, terms), total_loss(shocks) == 0
-  claim is_quiet(region)
-}
-
 proof fn regions_are_matched(
   first: [Region],
   second: [Region],
@@ -173,7 +168,6 @@ proof fn regions_are_matched(
     if every other in second { other.name != name } {
       regions_are_alike(name, a, b)
       filter_none(b, shock => shock.region == name)
-      lossless_region_is_quiet(region, a.filter(shock => shock.region == name), terms)
     }
   }
 }

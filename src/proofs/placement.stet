@@ -172,7 +172,6 @@ proof fn delay_costs_at_most_the_loss(
   if plans.find_where(plan => plan.window.start >= early and plan.total == best_total(plans, early))
       is some(at) {
     window = plans[at].window
-    loss_splits(shocks, early, window.start)
     loss_splits(shocks, window.start, window.end)
     if window.end <= late {
       delay_costs_at_most_the_loss(window.end, late, plans, shocks, terms)
@@ -239,7 +238,6 @@ proof fn cuts_suffice(
     if rival.end <= excess {
       end = min(excess, early_cut.end)
       grow(rival, end, plans, shocks, terms)
-      loss_splits(shocks, start, early_cut.end)
     } else {
       loss_splits(shocks, excess + 1us, late_cut.end)
       loss_splits(shocks, start, late_cut.end)

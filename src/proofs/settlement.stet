@@ -29,12 +29,6 @@ proof fn gains_add_up(regions: [Region]) {
 proof fn shocks_add_up(events: [Event], outside: [Shock], shocks: [Shock]) {
   require is_permutation(listed_shocks(events, outside), shocks)
   claim events.sum(event => event.shocks.size) + outside.size == shocks.size
-
-  listed_size(events)
-}
-
-proof fn listed_size(events: [Event]) {
-  claim events.flat_map(event => event.shocks).size == events.sum(event => event.shocks.size)
 }
 
 // No running total is more than the whole sum.
