@@ -304,6 +304,23 @@ test "a wrong option or a missing file exits with 2" with scenarios {
   })
 }
 
+const too_large = "too large, as the limit is 92,233,720,368,547,758.07"
+
+test "an option over the limit is called too large" with scenarios {
+  with_tool(() => {
+    expect run_command("--hours 72 --deductible 10 --ceiling 1e17", input: "time,region,loss\n")
+      == refusal(2, "--ceiling: {too_large} (see --help)")
+  })
+}
+
+test "a loss over the limit is called too large" with scenarios {
+  input = "time,region,loss\n2026-03-01T00:00:00Z,A,92233720368547758.08\n"
+  with_tool(() => {
+    expect run_command("--hours 72 --deductible 10 --ceiling 50", input: input)
+      == refusal(1, "line 2: the loss is {too_large}")
+  })
+}
+
 test "a reader that goes away ends the tool with 141" with scenarios {
   with_tool(() => {
     process = start_command("in {layer}")
