@@ -39,3 +39,4 @@ None.
 - A fraction of a cent is refused, and never rounded.
 - An option that's given twice takes its last value.
 - A loss, a total loss, a deductible or a ceiling over 92,233,720,368,547,758.07 is refused, and so is a shock whose window would close after the year 9999.
+- A loss, a deductible or a ceiling over that limit is called too large, however long its exponent, in a message that gives the limit and the option or the line. One that's negative or has a fraction of a cent never is, whatever its size.

@@ -76,6 +76,7 @@ It's also proved that reading any bytes as CSV, placing the windows and composin
 
 ## What's only tested
 - That the CSV and the options are read rightly, that valid ones are accepted and bad ones refused, and that a region's spellings are matched or refused. To the proofs, two names that aren't matched are simply two regions.
+- That an amount over the limit of 92,233,720,368,547,758.07 is called too large, however it's written, and that no other is.
 - That the reports show the proved figures. Both are read back on generated inputs: the JSON has to equal the calculation, and the text has to add up and agree with the JSON.
 - That times written in other zones give the same report, and that a file's shuffled rows give the same events, even if another spelling of a region then comes first.
 - That a row with no loss is checked like any other, and can give its region its spelling. The proof about such rows takes the regions' names as they were read.

@@ -13,6 +13,7 @@ pub table Problem | message: Str {
   blank_region    | "the region is blank"
   lookalike       | "the region differs from an earlier one only in spacing or invisible characters"
   bad_loss        | "the loss has to be 0 or more in whole cents, with no commas, as in 1250.50"
+  loss_too_large  | "the loss is too large, as the limit is 92,233,720,368,547,758.07"
   too_much_loss   | "the losses add up to more than 92,233,720,368,547,758.07"
 }
 
@@ -64,6 +65,14 @@ fn read_region(reader: csv.Reader, edit spellings: Map<Text, Text>) -> Text {
   first
 }
 
+fn read_loss(reader: csv.Reader) -> Cents {
+  text = cell(reader, "loss")
+  if money.parse(text) is some(loss) { return loss }
+
+  problem: Problem = if money.is_too_large(text) { :loss_too_large } else { :bad_loss }
+  fail BadLine { line: reader.line, problem }
+}
+
 fn read_shock(reader: csv.Reader, terms: Terms, edit spellings: Map<Text, Text>) -> Shock {
   line = reader.line
   moment = time.parse(cell(reader, "time")) else fail BadLine { line, problem: :bad_time }
@@ -72,8 +81,7 @@ fn read_shock(reader: csv.Reader, terms: Terms, edit spellings: Map<Text, Text>)
   if ShockTime.of(moment + terms.length()) is none { fail BadLine { line, problem: :too_late } }
 
   region = read_region(reader, edit spellings)
-  loss = money.parse(cell(reader, "loss")) else fail BadLine { line, problem: :bad_loss }
-  Shock { line, time: moment, region, loss }
+  Shock { line, time: moment, region, loss: read_loss(reader) }
 }
 
 // Returns a shock for each row. Their losses add up to an amount that fits in Cents.

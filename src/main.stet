@@ -8,13 +8,33 @@ import cli
 import io
 import system
 import ./catalog
-import ./contract { Hours, Terms }
+import ./contract { Cents, Hours, Terms }
 import ./json_report
 import ./money { Money }
 import ./settlement
 import ./text_report
 
-type Amount = Money where it >= 0, "can't be negative"
+// An option's amount as it was written. A Money would call one that's too large malformed.
+data Number { written: Text }
+
+Number is Shown {
+  fn text(self) -> Text { @written }
+}
+
+Number is FromText {
+  misfit = "has to be a number with at most 2 decimal places"
+
+  fn read(text: Str) -> Number? {
+    if Money.read(text) is none and not money.is_too_large(text) { return none }
+    Number { written: text }
+  }
+}
+
+type Amount = Number
+  where not money.is_too_large(it.written), "too large, as the limit is 92,233,720,368,547,758.07",
+    money.parse(it.written) is not none, "can't be negative"
+
+fn cents(amount: Amount) -> Cents { money.parse(amount.written) else panic("it was checked") }
 
 // Groups shocks into the contract events that recover the most. FILE, or else standard input, is
 // CSV with the columns time, region and loss.
@@ -36,8 +56,8 @@ Options is cli.Cli {
 fn Options.terms(self) -> Terms {
   Terms {
     hours: @hours,
-    deductible: @deductible.units,
-    ceiling: @ceiling.units,
+    deductible: cents(@deductible),
+    ceiling: cents(@ceiling),
     allows_short: @allow_short,
   }
 }
