@@ -418,7 +418,7 @@ fn Case.report_on(self, lines: [Text], as_json: Bool) -> Text {
 test "the JSON report is the settlement of the rows and terms that were given" (drawn: Case)
     with scenarios {
   with_tool(() => {
-    expected = settlement.settle(drawn.shocks(), drawn.terms())
+    expected = read_back.as_reported(settlement.settle(drawn.shocks(), drawn.terms()))
     expect read_back.from_json(drawn.report(as_json: true)) == (expected, drawn.terms())
   })
 }

@@ -60,7 +60,15 @@ fn json_region(tree: json.Tree) -> Region {
     outside,
     amounts: json_amounts(tree),
     simple_recovery: number(tree, "simple_recovery_cents"),
+    simple_dues: [],
   }
+}
+
+// Leaves out the windows of starting at the first shock, since a report shows only their total.
+pub fn as_reported(take settled: Settlement) -> Settlement {
+  for edit region in settled.regions { region.simple_dues.clear() }
+
+  settled
 }
 
 pub fn from_json(report: Str) -> (Settlement, Terms) {

@@ -15,13 +15,18 @@ pub data Amounts { loss: Cents, recovered: Cents, retained: Cents }
 
 pub data Event { window: Window, shocks: List<Shock>, amounts: Amounts }
 
-// `simple_recovery` is what would be recovered by simply starting at the first shock.
+// What a window is due, before any annual limit.
+pub data Due { window: Window, cents: Cents }
+
+// `simple_recovery` is what would be recovered by simply starting at the first shock, in the
+// windows of `simple_dues`.
 pub data Region {
   name: Text,
   events: List<Event>,
   outside: List<Shock>,
   amounts: Amounts,
   simple_recovery: Cents,
+  simple_dues: List<Due>,
 }
 
 pub data Settlement { regions: List<Region>, amounts: Amounts, simple_recovery: Cents }
@@ -50,6 +55,12 @@ spec fn is_simple_recovery(cents: Int, shocks: [Shock], terms: Terms) -> Bool {
   }
 }
 
+// These are the windows of starting at the first shock, each with what the contract pays for it.
+spec fn are_simple_dues(dues: [Due], shocks: [Shock], terms: Terms) -> Bool {
+  are_simple(dues.map(due => due.window), shocks, terms)
+    and every due in dues { due.cents == paid_for(due.window, shocks, terms) }
+}
+
 // All the rules for one region, whose shocks these are.
 spec fn is_settled(region: Region, shocks: [Shock], terms: Terms) -> Bool {
   windows = region.events.map(event => event.window)
@@ -66,6 +77,8 @@ spec fn is_settled(region: Region, shocks: [Shock], terms: Terms) -> Bool {
     and amounts.recovered == region.events.sum(event => event.amounts.recovered)
     and amounts.recovered + amounts.retained == amounts.loss
     and is_simple_recovery(region.simple_recovery, shocks, terms)
+    and are_simple_dues(region.simple_dues, shocks, terms)
+    and region.simple_recovery == region.simple_dues.sum(due => due.cents)
     and amounts.recovered >= region.simple_recovery
     and every rivals: List<Window> {
       if are_allowed(rivals, shocks, terms) {
@@ -124,16 +137,14 @@ fn divide(windows: [Window], timeline: Timeline, terms: Terms) -> (List<Event>, 
   (events, outside)
 }
 
-fn total_recovery(windows: [Window], timeline: Timeline, terms: Terms) -> Cents {
+fn dues_in(windows: [Window], timeline: Timeline, terms: Terms) -> List<Due> {
   proved require are_allowed(windows, timeline.shocks, terms)
-  proved require total_paid(windows, timeline.shocks, terms) <= Int.max_value()
-  claim result == total_paid(windows, timeline.shocks, terms)
+  claim result.map(due => due.window) == windows
+  claim every due in result { due.cents == paid_for(due.window, timeline.shocks, terms) }
+  claim result.sum(due => due.cents) == total_paid(windows, timeline.shocks, terms)
   claim never panics
 
-  var total: Cents = 0
-  for window in windows { total += terms.recovery(timeline.loss_in(window)) }
-
-  total
+  windows.map(window => Due { window, cents: terms.recovery(timeline.loss_in(window)) })
 }
 
 fn settle_region(name: Str, shocks: [Shock], terms: Terms) -> Region {
@@ -154,17 +165,19 @@ fn settle_region(name: Str, shocks: [Shock], terms: Terms) -> Region {
     retained: events.sum(event => event.amounts.retained) + outside.sum(shock => shock.loss),
   }
 
-  simple_recovery = total_recovery(placement.simple_windows(timeline, terms), timeline, terms)
+  simple_dues = dues_in(placement.simple_windows(timeline, terms), timeline, terms)
+  simple_recovery = simple_dues.sum(due => due.cents)
 
   // The simple windows are allowed too, so they're among the rivals that the best ones match.
   prove amounts.recovered == total_paid(windows, timeline.shocks, terms) >= simple_recovery
   prove are_alike(timeline.shocks, shocks)
   proof order_is_ignored(timeline.shocks, shocks, terms)
   proof choice_ignores_order(windows, timeline.shocks, shocks, terms)
-  Region { name, events, outside, amounts, simple_recovery }
+  Region { name, events, outside, amounts, simple_recovery, simple_dues }
 }
 
-// Settles each region by itself, and lists them in the order in which they first appear.
+// Settles each region by itself, with no annual limit, and lists them in the order in which they
+// first appear.
 pub fn settle(shocks: [Shock], terms: Terms) -> Settlement {
   proved require losses_fit(shocks)
 

@@ -15,6 +15,11 @@ test "an event has its shocks, and the rest are left outside" {
   expect region.outside == [shocks[2], shocks[1]]
   expect region.amounts == Amounts { loss: 45, recovered: 30, retained: 15 }
   expect region.simple_recovery == 21
+  expect region.simple_dues == [
+    Due { window: hours(0, 72), cents: 11 },
+    Due { window: hours(80, 152), cents: 10 },
+    Due { window: hours(300, 372), cents: 0 },
+  ]
 }
 
 test "regions don't share a window, a deductible or a ceiling" {
