@@ -36,7 +36,7 @@ fn cell(reader: csv.Reader, column: Str) -> Str {
 
 // Names that differ only in case have the same key. Turkish pairs i with İ and ı with I, where
 // English pairs i with I, so all four count as one letter. `name_key` turns İ into an i and a dot.
-fn caseless_key(name: Str) -> Text {
+pub fn caseless_key(name: Str) -> Text {
   unicode.name_key(name.replace("ı", "i")).replace("i\u{307}", "i")
 }
 

@@ -6,8 +6,17 @@ pub type Cents = Int where it >= 0
 pub type Hours = Int where 1 <= it <= 87_658_200
 pub type ShockTime = Moment where -62_167_219_200_000_000 <= it.micros() < 253_402_300_800_000_000
 
-// A window runs for all of `hours`, unless the contract allows short ones.
-pub data Terms { hours: Hours, deductible: Cents, ceiling: Cents, allows_short: Bool = false }
+pub type Reinstatements = Int where 0 <= it <= 1000
+
+// A window runs for all of `hours`, unless the contract allows short ones. There's an annual limit
+// only if `reinstatements` is given.
+pub data Terms {
+  hours: Hours,
+  deductible: Cents,
+  ceiling: Cents,
+  allows_short: Bool = false,
+  reinstatements: Reinstatements? = none,
+}
 
 // `line` is the shock's line in the input, which tells two like shocks apart.
 pub data Shock { line: Size, time: ShockTime, region: Text, loss: Cents }
@@ -34,6 +43,14 @@ pub fn Terms.recovery(self, loss: Cents) -> Cents {
 
 pub spec fn payment(terms: Terms, loss: Int) -> Int {
   min(max(loss - terms.deductible, 0), terms.ceiling)
+}
+
+// Returns none if there's no limit, or if it's more than any year can lose.
+pub fn Terms.annual_limit(self) -> Cents? { @ceiling.checked_mul((try @reinstatements) + 1) }
+
+// What a year recovers, if its events are due this much in all.
+pub spec fn within_limit(terms: Terms, due: Int) -> Int {
+  if terms.reinstatements is some(count) { min(due, (count + 1) * terms.ceiling) } else { due }
 }
 
 pub spec fn total_loss(shocks: [Shock]) -> Int { shocks.sum(shock => shock.loss) }

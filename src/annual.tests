@@ -1,0 +1,122 @@
+import ./samples { Hour, SmallHours, SmallLoss, at_hour }
+
+const one_ceiling = Terms { hours: 72, deductible: 10, ceiling: 50, reinstatements: 0 }
+
+fn shocks_in(rows: [(Text, Int, Int)]) -> List<Shock> {
+  List.filled_by(rows.size, at => {
+    (region, hour, loss) = rows[at]
+    Shock { line: at + 2, time: at_hour(hour), region, loss }
+  })
+}
+
+// Returns what each region's events are paid.
+fn payments(account: Account) -> List<List<Cents>> {
+  account.regions.map(region => region.events.map(event => event.amounts.recovered))
+}
+
+test "events are paid in order of opening, and one that's cut to nothing is still an event" {
+  shocks = shocks_in([("North", 0, 45), ("North", 200, 90), ("South", 100, 70), ("South", 300, 30)])
+  account = settle(shocks, Terms { ..one_ceiling, reinstatements: 1 })
+  expect payments(account) == [[35, 15], [50, 0]]
+  expect account.totals.amounts == Amounts { loss: 235, recovered: 100, retained: 135 }
+  expect account.totals.over_limit == 55
+}
+
+test "an event's turn comes when its window opens, and not at its first shock" {
+  shocks = shocks_in([("A", 120, 60), ("B", 0, 1), ("B", 140, 60), ("B", 141, 60)])
+  expect payments(settle(shocks, one_ceiling)) == [[0], [50, 0]]
+}
+
+test "events that open together go by name, ignoring case, in Unicode order" {
+  (first, second) = each(
+    ("north", "South"),
+    ("_a", "Alps"),
+    ("Bay", "bay 2"),
+    ("Zug", "Évian"),
+    ("Zug", "E\u{301}vian"),
+    ("İzmir", "Jena"),
+    ("ırmak", "Izmit"),
+    ("\u{ff5a}", "\u{20000}"),
+  )
+  expect payments(settle(shocks_in([(first, 0, 40), (second, 0, 60)]), one_ceiling)) == [[30], [20]]
+  expect payments(settle(shocks_in([(second, 0, 60), (first, 0, 40)]), one_ceiling)) == [[20], [30]]
+}
+
+test "a region may do worse than starting at the first shock, but the year doesn't" {
+  shocks = shocks_in([("A", 0, 1), ("A", 60, 30), ("A", 80, 30), ("B", 30, 60)])
+  account = settle(shocks, one_ceiling)
+  expect payments(account) == [[0], [50]]
+  expect account.regions.map(region => region.simple_recovery) == [21, 29]
+  expect account.totals.simple_recovery == 50
+}
+
+test "a limit that's over the largest amount cuts nothing" {
+  most = Int.max_value()
+  terms = Terms { hours: 1, deductible: 0, ceiling: most / 2 + 1, reinstatements: each(1, 1000) }
+  account = settle(shocks_in([("A", 0, most / 2 + 1), ("A", 5, most / 2)]), terms)
+  expect account.totals.amounts.recovered == most and account.totals.over_limit == 0
+}
+
+// These are in the order in which they're paid, which isn't that of their bytes.
+table Place | title: Str {
+  alps      | "alps"
+  bay       | "Bay"
+  coast     | "coast"
+}
+
+// Takes one cent at a time from the last (opening, place, cents) that has any, until they fit.
+fn model_cut(take dues: List<(Moment, Int, Int)>, limit: Int) -> List<Int> {
+  while dues.sum(due => due.2) > limit {
+    last = dues.filter(due => due.2 > 0).max() else panic("something is due")
+    dues[dues.find(last) else panic("it's listed")].2 -= 1
+  }
+
+  dues.map(due => due.2)
+}
+
+fn rank(region: Region) -> Int {
+  Place.all.find_where(place => place.title == region.name) else panic("it's a place")
+}
+
+type FewReinstatements = Int where 0 <= it <= 3
+
+test "the limit cuts what a plain model cuts, and changes nothing else" (
+  rows: List<(Place, Hour, SmallLoss)>,
+  hours: SmallHours,
+  deductible: SmallLoss,
+  ceiling: SmallLoss,
+  allows_short: Bool,
+  reinstatements: FewReinstatements,
+) {
+  shocks = shocks_in(rows.map(((place, hour, loss)) => ("{place.title}", Int(hour), Int(loss))))
+  terms = Terms { hours, deductible, ceiling, allows_short }
+  account = settle(shocks, Terms { ..terms, reinstatements })
+  limit = (reinstatements + 1) * ceiling
+
+  var regions = settlement.settle(shocks, terms).regions
+  dues = regions.flat_map(region => region.events.map(event => {
+    (event.window.start, rank(region), Int(event.amounts.recovered))
+  }))
+
+  simple_dues = regions.flat_map(region => region.simple_dues.map(due => {
+    (due.window.start, rank(region), Int(due.cents))
+  }))
+
+  var paid = model_cut(dues, limit), simple_paid = model_cut(simple_dues, limit)
+  expect account.totals.amounts.recovered == paid.sum()
+  expect account.totals.simple_recovery == simple_paid.sum()
+  expect account.totals.over_limit == dues.sum(due => due.2) - paid.sum()
+  for edit region in regions {
+    for edit event in region.events {
+      event.amounts.recovered = paid.remove(0)
+      event.amounts.retained = event.amounts.loss - event.amounts.recovered
+    }
+
+    region.amounts.recovered = region.events.sum(event => event.amounts.recovered)
+    region.amounts.retained = region.amounts.loss - region.amounts.recovered
+    region.simple_recovery = 0
+    for _ in region.simple_dues { region.simple_recovery += simple_paid.remove(0) }
+  }
+
+  expect account.regions == regions
+}
