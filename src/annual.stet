@@ -1,10 +1,10 @@
 // Settles one year, and pays its events in order until the annual limit is used up.
 import ./catalog { caseless_key }
-import ./contract { Cents, Shock, Terms, losses_fit, total_loss, within_limit }
+import ./contract { Cents, Shock, Terms, is_premium, losses_fit, total_loss, within_limit }
 import ./settlement { Amounts, Due, Region }
 
-// `over_limit` is what the events were due and weren't paid.
-pub data Totals { amounts: Amounts, simple_recovery: Cents, over_limit: Cents }
+// `over_limit` is what the events were due and weren't paid. `premium` is for reinstatements.
+pub data Totals { amounts: Amounts, simple_recovery: Cents, over_limit: Cents, premium: Cents }
 
 // Every recovery in an account is what's really paid.
 pub data Account { regions: List<Region>, totals: Totals }
@@ -71,6 +71,7 @@ pub fn settle(shocks: [Shock], terms: Terms) -> Account {
   claim result.totals.simple_recovery == within_limit(terms, unlimited.simple_recovery)
   claim amounts.recovered + result.totals.over_limit == unlimited.amounts.recovered
   claim amounts.loss == total_loss(shocks) == amounts.recovered + amounts.retained
+  claim is_premium(result.totals.premium, terms, amounts.recovered)
 
   var settled = settlement.settle(shocks, terms)
   due = settled.amounts.recovered
@@ -83,6 +84,7 @@ pub fn settle(shocks: [Shock], terms: Terms) -> Account {
     amounts: paying(recovered, settled.amounts.loss),
     simple_recovery: min(settled.simple_recovery, recovered),
     over_limit: due - recovered,
+    premium: terms.premium_on(recovered),
   }
 
   Account { regions: settled.regions, totals }

@@ -1,4 +1,4 @@
-import ./samples { Hour, SmallHours, SmallLoss, at_hour }
+import ./samples { FewReinstatements, Hour, SmallHours, SmallLoss, at_hour }
 
 const one_ceiling = Terms { hours: 72, deductible: 10, ceiling: 50, reinstatements: 0 }
 
@@ -77,8 +77,6 @@ fn model_cut(take dues: List<(Moment, Int, Int)>, limit: Int) -> List<Int> {
 fn rank(region: Region) -> Int {
   Place.all.find_where(place => place.title == region.name) else panic("it's a place")
 }
-
-type FewReinstatements = Int where 0 <= it <= 3
 
 test "the limit cuts what a plain model cuts, and changes nothing else" (
   rows: List<(Place, Hour, SmallLoss)>,

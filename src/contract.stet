@@ -9,14 +9,15 @@ pub type ShockTime = Moment where -62_167_219_200_000_000 <= it.micros() < 253_4
 pub type Reinstatements = Int where 0 <= it <= 1000
 
 // A window runs for all of `hours`, unless the contract allows short ones. There's an annual limit
-// only if `reinstatements` is given.
+// only if `reinstatements` is given. `premium` is the price of reinstating one whole ceiling.
 pub data Terms {
   hours: Hours,
   deductible: Cents,
   ceiling: Cents,
   allows_short: Bool = false,
   reinstatements: Reinstatements? = none,
-}
+  premium: Cents = 0,
+} where premium <= ceiling
 
 // `line` is the shock's line in the input, which tells two like shocks apart.
 pub data Shock { line: Size, time: ShockTime, region: Text, loss: Cents }
@@ -51,6 +52,30 @@ pub fn Terms.annual_limit(self) -> Cents? { @ceiling.checked_mul((try @reinstate
 // What a year recovers, if its events are due this much in all.
 pub spec fn within_limit(terms: Terms, due: Int) -> Int {
   if terms.reinstatements is some(count) { min(due, (count + 1) * terms.ceiling) } else { due }
+}
+
+// Returns the reinstatement premium for a year with this recovery.
+pub fn Terms.premium_on(self, recovered: Cents) -> Cents {
+  // **Premium.** It's in proportion to the cover that's reinstated, and is rounded once.
+  claim is_premium(result, self, recovered)
+
+  // Reinstating never costs more than was recovered, or than the price of all the reinstatements.
+  claim result <= recovered and result <= (@reinstatements else 0) * @premium
+
+  if @ceiling == 0 { return 0 }
+  reinstated = min(recovered, @ceiling.checked_mul(@reinstatements else 0) else recovered)
+  reinstated.mul_div(@premium, @ceiling, :half_up) else panic("the premium is at most the ceiling")
+}
+
+pub spec fn is_premium(cents: Int, terms: Terms, recovered: Int) -> Bool {
+  if terms.ceiling == 0 { return cents == 0 }
+  reinstated = min(recovered, (terms.reinstatements else 0) * terms.ceiling)
+  is_rounded(cents, reinstated * terms.premium, terms.ceiling)
+}
+
+// `cents` is the whole number that's nearest to this fraction, with halves up.
+pub spec fn is_rounded(cents: Int, numerator: Int, denominator: Int) -> Bool {
+  -denominator <= 2 * (numerator - cents * denominator) < denominator
 }
 
 pub spec fn total_loss(shocks: [Shock]) -> Int { shocks.sum(shock => shock.loss) }
@@ -158,6 +183,17 @@ test "an event pays the loss above the deductible, up to the ceiling" {
   terms = Terms { hours: 72, deductible: 10, ceiling: 50 }
   losses: List<Cents> = [0, 10, 11, 59, 60, 61, Int.max_value()]
   expect losses.map(loss => terms.recovery(loss)) == [0, 0, 1, 49, 50, 50, 50]
+}
+
+test "the premium is on the recovery up to the reinstated ceilings, with halves up" {
+  terms = Terms { hours: 72, deductible: 0, ceiling: 100, reinstatements: 2, premium: 10 }
+  recoveries: List<Cents> = [0, 4, 5, 25, 100, 194, 200, 300]
+  expect recoveries.map(cents => terms.premium_on(cents)) == [0, 0, 1, 3, 10, 19, 20, 20]
+  expect Terms { ..terms, reinstatements: 0 }.premium_on(100) == 0
+  expect Terms { ..terms, ceiling: 0, premium: 0 }.premium_on(0) == 0
+
+  most = Int.max_value()
+  expect Terms { ..terms, ceiling: most, premium: most }.premium_on(most) == most
 }
 
 test "a window includes its start and not its end" {

@@ -1,13 +1,18 @@
 // The report that programs read. It also lists each event's shocks.
+import format { Flat }
 import json { Json }
+import ./annual { Account, Totals }
 import ./contract { Cents, Shock, Terms }
-import ./settlement { Event, Region, Settlement }
+import ./settlement { Event, Region }
 
+// The optional members, here and below, are left out unless there's an annual limit.
 data TermsJson is Json {
   hours: Int,
   deductible_cents: Cents,
   ceiling_cents: Cents,
   allow_short: Bool,
+  reinstatements: Int?,
+  premium_cents: Cents?,
 }
 
 data ShockJson is Json { line: Size, time: Moment, loss_cents: Cents }
@@ -31,13 +36,41 @@ data RegionJson is Json {
   outside: List<ShockJson>,
 }
 
-data ReportJson is Json {
-  terms: TermsJson,
+data TotalsJson is Json {
   loss_cents: Cents,
   recovered_cents: Cents,
   retained_cents: Cents,
   simple_recovery_cents: Cents,
-  regions: List<RegionJson>,
+  over_limit_cents: Cents?,
+  reinstatement_premium_cents: Cents?,
+}
+
+data ReportJson is Json { terms: TermsJson, totals: Flat<TotalsJson>, regions: List<RegionJson> }
+
+fn if_limited(cents: Cents, terms: Terms) -> Cents? {
+  if terms.reinstatements is none { none } else { cents }
+}
+
+fn terms_json(terms: Terms) -> TermsJson {
+  TermsJson {
+    hours: terms.hours,
+    deductible_cents: terms.deductible,
+    ceiling_cents: terms.ceiling,
+    allow_short: terms.allows_short,
+    reinstatements: terms.reinstatements,
+    premium_cents: if_limited(terms.premium, terms),
+  }
+}
+
+fn totals_json(totals: Totals, terms: Terms) -> TotalsJson {
+  TotalsJson {
+    loss_cents: totals.amounts.loss,
+    recovered_cents: totals.amounts.recovered,
+    retained_cents: totals.amounts.retained,
+    simple_recovery_cents: totals.simple_recovery,
+    over_limit_cents: if_limited(totals.over_limit, terms),
+    reinstatement_premium_cents: if_limited(totals.premium, terms),
+  }
 }
 
 fn shock_json(shock: Shock) -> ShockJson {
@@ -67,22 +100,14 @@ fn region_json(region: Region) -> RegionJson {
   }
 }
 
-pub fn render(settled: Settlement, terms: Terms) -> Text {
+pub fn render(account: Account, terms: Terms) -> Text {
   claim terminates
   claim never panics
 
   report = ReportJson {
-    terms: TermsJson {
-      hours: terms.hours,
-      deductible_cents: terms.deductible,
-      ceiling_cents: terms.ceiling,
-      allow_short: terms.allows_short,
-    },
-    loss_cents: settled.amounts.loss,
-    recovered_cents: settled.amounts.recovered,
-    retained_cents: settled.amounts.retained,
-    simple_recovery_cents: settled.simple_recovery,
-    regions: settled.regions.map(region_json),
+    terms: terms_json(terms),
+    totals: Flat(totals_json(account.totals, terms)),
+    regions: account.regions.map(region_json),
   }
 
   json.encode(report) + "\n"

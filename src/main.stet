@@ -1,4 +1,5 @@
 // quakes [FILE] --hours N --deductible AMOUNT --ceiling AMOUNT [--allow-short] [--json]
+//   [--reinstatements R [--premium AMOUNT]]
 //
 // Reads shocks from the named file, or from standard input, and reports the contract events that
 // recover the most.
@@ -7,11 +8,11 @@ must only panic explicitly
 import cli
 import io
 import system
+import ./annual
 import ./catalog
-import ./contract { Cents, Hours, Terms }
+import ./contract { Cents, Hours, Reinstatements, Terms }
 import ./json_report
 import ./money { Money }
-import ./settlement
 import ./text_report
 
 // An option's amount as it was written. A Money would call one that's too large malformed.
@@ -40,17 +41,23 @@ fn cents(amount: Amount) -> Cents { money.parse(amount.written) else panic("it w
 // CSV with the columns time, region and loss.
 data Options {
   file: cli.FileOrDash?,
-  hours: Hours,        // the length of a window
+  hours: Hours,  // the length of a window
   deductible: Amount,  // the part of each event's loss that isn't recovered
-  ceiling: Amount,     // the most that one event recovers, after the deductible
-  allow_short: Bool,   // let a window close early, so that another can open
-  json: Bool,          // print JSON, which also lists each event's shocks
+  ceiling: Amount,  // the most that one event recovers, after the deductible
+  allow_short: Bool,  // let a window close early, so that another can open
+  reinstatements: Reinstatements?,  // limit a year's recovery to R + 1 times the ceiling
+  premium: Amount?,  // the price of reinstating one whole ceiling, which is 0 by default
+  json: Bool,  // print JSON, which also lists each event's shocks
 }
+  where premium is none or reinstatements is not none, "--premium needs --reinstatements",
+    (premium.map(cents) else 0) <= cents(ceiling), "--premium can't exceed the ceiling"
 
 Options is cli.Cli {
   file as "FILE"
   deductible as "--deductible AMOUNT"
   ceiling as "--ceiling AMOUNT"
+  reinstatements as "--reinstatements R"
+  premium as "--premium AMOUNT"
 }
 
 fn Options.terms(self) -> Terms {
@@ -59,6 +66,8 @@ fn Options.terms(self) -> Terms {
     deductible: cents(@deductible),
     ceiling: cents(@ceiling),
     allows_short: @allow_short,
+    reinstatements: @reinstatements,
+    premium: @premium.map(cents) else 0,
   }
 }
 
@@ -73,11 +82,11 @@ fn run(options: Options) {
   terms = options.terms()
   input = read_input(options.file)
   shocks = catalog.read(input, terms) catch e { fail Failure.bad_input("{e}") }
-  settled = settlement.settle(shocks, terms)
+  account = annual.settle(shocks, terms)
   report = if options.json {
-    json_report.render(settled, terms)
+    json_report.render(account, terms)
   } else {
-    text_report.render(settled, terms)
+    text_report.render(account, terms)
   }
 
   io.with_stdout(printer => printer(report)) catch e {

@@ -4,10 +4,11 @@ import random
 import time
 import unicode
 import server/scenarios { CommandResult, run_command, start_command, write_file }
+import ./annual { Account }
 import ./contract { Shock }
 import ./read_back { Figures, TextReport }
-import ./samples { Hour, SmallHours, SmallLoss }
-import ./settlement { Amounts, Settlement }
+import ./samples { FewReinstatements, Hour, SmallHours, SmallLoss }
+import ./settlement { Amounts }
 
 const sequence: [u8] = embed "../examples/sequence.csv"
 const sequence_report: [u8] = embed "../examples/sequence.txt"
@@ -237,6 +238,124 @@ test "a row with no loss is listed in the short window that covers it" with scen
   })
 }
 
+test "the annual limit cuts the last events, and the report shows what's really paid"
+    with scenarios {
+  options = "{small_layer} --reinstatements 1 --premium 8.00"
+  input = """
+    time,region,loss
+    2026-03-01T00:00:00Z,North,45.00
+    2026-03-10T00:00:00Z,North,90.00
+    2026-03-05T00:00:00Z,South,70.00
+    2026-03-15T00:00:00Z,South,30.00
+    2026-03-25T00:00:00Z,North,4.00
+    """
+  expected = """
+    Terms: windows of 72 hours, deductible 10.00, ceiling 50.00, 1 reinstatement, premium 8.00
+
+    Region: North
+    Event    Opens                 Closes                Shocks    Loss  Recovered  Retained
+    1        2026-03-01T00:00:00Z  2026-03-04T00:00:00Z       1   45.00      35.00     10.00
+    2        2026-03-10T00:00:00Z  2026-03-13T00:00:00Z       1   90.00      15.00     75.00
+    Outside                                                   1    4.00       0.00      4.00
+    Total                                                     3  139.00      50.00     89.00
+
+    Left outside  Time                  Loss
+    line 6        2026-03-25T00:00:00Z  4.00
+
+    Region: South
+    Event    Opens                 Closes                Shocks    Loss  Recovered  Retained
+    1        2026-03-05T00:00:00Z  2026-03-08T00:00:00Z       1   70.00      50.00     20.00
+    2        2026-03-15T00:00:00Z  2026-03-18T00:00:00Z       1   30.00       0.00     30.00
+    Outside                                                   0    0.00       0.00      0.00
+    Total                                                     2  100.00      50.00     50.00
+
+    Total loss                                239.00
+    Recovered                                 100.00
+    Retained                                  139.00
+    Recovered by starting at the first shock  100.00
+    Gained by placing the windows               0.00
+    Unpaid over the annual limit               55.00
+    Reinstatement premium                       8.00
+
+    """
+  with_tool(() => {
+    expect run_command(options, input: input) == CommandResult { stdout: expected }
+  })
+}
+
+test "the JSON shows the limit's terms, and events that open together go by name" with scenarios {
+  options = "{small_layer} --reinstatements 0 --json"
+  input = """
+    time,region,loss
+    2026-03-02T00:00:00Z,South,60.00
+    2026-03-02T00:00:00Z,north,40.00
+    """
+  pieces = [
+    `{"terms":{"hours":72,"deductible_cents":1000,"ceiling_cents":5000,"allow_short":false,`,
+    `"reinstatements":0,"premium_cents":0},"loss_cents":10000,"recovered_cents":5000,`,
+    `"retained_cents":5000,"simple_recovery_cents":5000,"over_limit_cents":3000,`,
+    `"reinstatement_premium_cents":0,`,
+    `"regions":[{"name":"South","loss_cents":6000,"recovered_cents":2000,"retained_cents":4000,`,
+    `"simple_recovery_cents":2000,`,
+    `"events":[{"opens":"2026-03-02T00:00:00.000Z","closes":"2026-03-05T00:00:00.000Z",`,
+    `"loss_cents":6000,"recovered_cents":2000,"retained_cents":4000,`,
+    `"shocks":[{"line":2,"time":"2026-03-02T00:00:00.000Z","loss_cents":6000}]}],`,
+    `"outside":[]},{"name":"north","loss_cents":4000,"recovered_cents":3000,`,
+    `"retained_cents":1000,"simple_recovery_cents":3000,`,
+    `"events":[{"opens":"2026-03-02T00:00:00.000Z","closes":"2026-03-05T00:00:00.000Z",`,
+    `"loss_cents":4000,"recovered_cents":3000,"retained_cents":1000,`,
+    `"shocks":[{"line":3,"time":"2026-03-02T00:00:00.000Z","loss_cents":4000}]}],`,
+    `"outside":[]}]}`,
+  ]
+  with_tool(() => {
+    expect run_command(options, input: input) == CommandResult { stdout: pieces.join("") + "\n" }
+  })
+}
+
+test "a limit over the largest amount still works, and its premium is exact" with scenarios {
+  options = "--hours 72 --deductible 10.00 --ceiling 90000000000000000.00 --reinstatements 1000 --premium 30000000000000000.01"
+  input = """
+    time,region,loss
+    2026-03-01T00:00:00Z,North,60000000000000010.00
+    """
+  expected = """
+    Terms: windows of 72 hours, deductible 10.00, ceiling 90,000,000,000,000,000.00, 1,000 reinstatements, premium 30,000,000,000,000,000.01
+
+    Region: North
+    Event    Opens                 Closes                Shocks                       Loss                  Recovered  Retained
+    1        2026-03-01T00:00:00Z  2026-03-04T00:00:00Z       1  60,000,000,000,000,010.00  60,000,000,000,000,000.00     10.00
+    Outside                                                   0                       0.00                       0.00      0.00
+    Total                                                     1  60,000,000,000,000,010.00  60,000,000,000,000,000.00     10.00
+
+    Total loss                                60,000,000,000,000,010.00
+    Recovered                                 60,000,000,000,000,000.00
+    Retained                                                      10.00
+    Recovered by starting at the first shock  60,000,000,000,000,000.00
+    Gained by placing the windows                                  0.00
+    Unpaid over the annual limit                                   0.00
+    Reinstatement premium                     20,000,000,000,000,000.01
+
+    """
+  with_tool(() => {
+    expect run_command(options, input: input) == CommandResult { stdout: expected }
+  })
+}
+
+test "a wrong count of reinstatements or a wrong premium is named" with scenarios {
+  with_tool(() => {
+    for count in ["-1", "1001"] {
+      expect run_command("in {small_layer} --reinstatements {count}")
+        == refusal(2, "--reinstatements must be 0 to 1000 (see --help)")
+    }
+
+    expect run_command("in {small_layer} --premium 0")
+      == refusal(2, "--premium needs --reinstatements (see --help)")
+    expect run_command("in {small_layer} --reinstatements 1 --premium 50.01")
+      == refusal(2, "--premium can't exceed the ceiling (see --help)")
+    expect run_command("in {small_layer} --reinstatements 0 --premium 50").exit_code == 0
+  })
+}
+
 test "a file with no shocks has totals of zero" with scenarios {
   expected = """
     Terms: windows of 1 hour, deductible 0.00, ceiling 0.05
@@ -366,15 +485,20 @@ data Case {
   deductible: SmallLoss,
   ceiling: SmallLoss,
   allows_short: Bool,
+  reinstatements: FewReinstatements?,
+  premium: SmallLoss,
 }
 
 fn Case.terms(self) -> Terms {
-  Terms {
+  terms = Terms {
     hours: @hours,
     deductible: @deductible * @unit.cents,
     ceiling: @ceiling * @unit.cents,
     allows_short: @allows_short,
   }
+
+  count = @reinstatements else return terms
+  Terms { ..terms, reinstatements: count, premium: min(@premium, @ceiling) * @unit.cents }
 }
 
 fn Case.shocks(self) -> List<Shock> {
@@ -408,6 +532,10 @@ fn Case.report_on(self, lines: [Text], as_json: Bool) -> Text {
   var options =
     "--hours {@hours} --deductible {amount(terms.deductible)} --ceiling {amount(terms.ceiling)}"
   if @allows_short { options.add(" --allow-short") }
+  if terms.reinstatements is some(count) {
+    options.add(" --reinstatements {count} --premium {amount(terms.premium)}")
+  }
+
   if as_json { options.add(" --json") }
 
   outcome = run_command(options, input: lines.join("\n") + "\n")
@@ -418,7 +546,7 @@ fn Case.report_on(self, lines: [Text], as_json: Bool) -> Text {
 test "the JSON report is the settlement of the rows and terms that were given" (drawn: Case)
     with scenarios {
   with_tool(() => {
-    expected = read_back.as_reported(settlement.settle(drawn.shocks(), drawn.terms()))
+    expected = read_back.as_reported(annual.settle(drawn.shocks(), drawn.terms()))
     expect read_back.from_json(drawn.report(as_json: true)) == (expected, drawn.terms())
   })
 }
@@ -447,9 +575,8 @@ test "the text report's rows add up to its totals" (drawn: Case) with scenarios 
     }
 
     expect sum_of(report.regions.map(region => region.total))
-      == Figures { shock_count: drawn.rows.size, amounts: report.amounts }
-    expect report.amounts.loss == drawn.shocks().sum(shock => shock.loss)
-    expect report.simple_recovery + report.gain == report.amounts.recovered
+      == Figures { shock_count: drawn.rows.size, amounts: report.totals.amounts }
+    expect report.totals.amounts.loss == drawn.shocks().sum(shock => shock.loss)
   })
 }
 
@@ -458,7 +585,7 @@ test "the text report agrees with the JSON" (drawn: Case) with scenarios {
     report = read_back.from_text(drawn.report())
     (settled, terms) = read_back.from_json(drawn.report(as_json: true))
     expect report.terms == terms
-    expect report.amounts == settled.amounts and report.simple_recovery == settled.simple_recovery
+    expect report.totals == settled.totals
     expect report.regions.map(region => region.name) == settled.regions.map(region => region.name)
     for at, region in settled.regions {
       shown = report.regions[at]
@@ -494,7 +621,7 @@ test "a window is 72 real hours long when the clocks go forward" with scenarios 
 
 // Leaves out what follows the input's order: line numbers, and the order of the regions and of the
 // shocks at one instant.
-fn without_order(take settled: Settlement) -> Settlement {
+fn without_order(take settled: Account) -> Account {
   settled.regions.sort_by(region => region.name[..])
   for edit region in settled.regions {
     region.outside = unnumbered(region.outside)
@@ -518,7 +645,7 @@ test "the same rows in another order give the same events" (drawn: Case, seed: I
   })
 }
 
-fn in_capitals(take settled: Settlement) -> Settlement {
+fn in_capitals(take settled: Account) -> Account {
   for edit region in settled.regions {
     region.name = unicode.upper(region.name)
     for edit shock in region.outside { shock.region = region.name }
@@ -547,7 +674,7 @@ test "shuffled rows, with some in capitals, give the same events" (drawn: Case, 
 }
 
 // Leaves out the shocks that lost nothing, and the regions that have no others.
-fn without_lossless(take settled: Settlement) -> Settlement {
+fn without_lossless(take settled: Account) -> Account {
   for edit region in settled.regions {
     region.outside.retain(shock => shock.loss > 0)
     for edit event in region.events { event.shocks.retain(shock => shock.loss > 0) }
@@ -631,17 +758,20 @@ test "any bad row among good ones is refused, with its line and its mistake" (
 // What's true of an amount, and so what the user should be told.
 type Verdict = accepted(Int) | too_large | negative | malformed
 
-// Gives the amount as the deductible, as the ceiling and as a loss.
+// Gives the amount as the deductible, as the ceiling, as the premium and as a loss.
 fn expect_verdict(text: Str, verdict: Verdict) {
   header = "time,region,loss\n"
   as_deductible = run_command("--json --hours 1 --ceiling 1 --deductible={text}", input: header)
   as_ceiling = run_command("--json --hours 1 --deductible 1 --ceiling={text}", input: header)
+  most = "--ceiling {amount(Int.max_value())} --reinstatements 1"
+  as_premium = run_command("--json --hours 1 --deductible 1 {most} --premium={text}", input: header)
   as_loss = run_command("--json {small_layer}", input: "{header}2020-01-01T00:00:00Z,A,\"{text}\"")
   (of_option, of_loss) = match verdict {
     :accepted(cents) => {
       expect read_back.from_json(as_deductible.stdout).1.deductible == cents
       expect read_back.from_json(as_ceiling.stdout).1.ceiling == cents
-      expect read_back.from_json(as_loss.stdout).0.amounts.loss == cents
+      expect read_back.from_json(as_premium.stdout).1.premium == cents
+      expect read_back.from_json(as_loss.stdout).0.totals.amounts.loss == cents
       return
     }
     :too_large => (": {too_large}", "the loss is {too_large}")
@@ -651,6 +781,7 @@ fn expect_verdict(text: Str, verdict: Verdict) {
 
   expect as_deductible == refusal(2, "--deductible{of_option} (see --help)")
   expect as_ceiling == refusal(2, "--ceiling{of_option} (see --help)")
+  expect as_premium == refusal(2, "--premium{of_option} (see --help)")
   expect as_loss == refusal(1, "line 2: {of_loss}")
 }
 

@@ -1,8 +1,9 @@
 // Reads both reports back, as a user's program would. It shares no code with what prints them.
 import json
 import time
-import ./contract { Shock, Terms, Window }
-import ./settlement { Amounts, Event, Region, Settlement }
+import ./annual { Account, Totals }
+import ./contract { Reinstatements, Shock, Terms, Window }
+import ./settlement { Amounts, Event, Region }
 
 fn member(tree: json.Tree, name: Str) -> json.Tree {
   tree.get(name) else panic("a member is missing")
@@ -14,6 +15,10 @@ fn items(tree: json.Tree, name: Str) -> List<json.Tree> {
 
 fn number(tree: json.Tree, name: Str) -> Int {
   member(tree, name).as_int() else panic("expected an integer")
+}
+
+fn optional_number(tree: json.Tree, name: Str) -> Int? {
+  if tree.get(name) is none { none } else { number(tree, name) }
 }
 
 fn string(tree: json.Tree, name: Str) -> Text {
@@ -65,29 +70,48 @@ fn json_region(tree: json.Tree) -> Region {
 }
 
 // Leaves out the windows of starting at the first shock, since a report shows only their total.
-pub fn as_reported(take settled: Settlement) -> Settlement {
-  for edit region in settled.regions { region.simple_dues.clear() }
+pub fn as_reported(take account: Account) -> Account {
+  for edit region in account.regions { region.simple_dues.clear() }
 
-  settled
+  account
 }
 
-pub fn from_json(report: Str) -> (Settlement, Terms) {
-  tree = json.Tree.read_json(report) else panic("expected JSON")
-  settled = Settlement {
-    regions: items(tree, "regions").map(json_region),
+// Reads a member that has to be there if there's an annual limit, and only then.
+fn limit_figure(tree: json.Tree, name: Str, terms: Terms) -> Int {
+  figure = optional_number(tree, name)
+  expect (figure is none) == (terms.reinstatements is none)
+  figure else 0
+}
+
+fn json_terms(tree: json.Tree) -> Terms {
+  terms = Terms {
+    hours: number(tree, "hours"),
+    deductible: number(tree, "deductible_cents"),
+    ceiling: number(tree, "ceiling_cents"),
+    allows_short: member(tree, "allow_short").as_bool() else panic("expected a Bool"),
+    reinstatements: optional_number(tree, "reinstatements").map(count => Reinstatements(count)),
+  }
+
+  Terms { ..terms, premium: limit_figure(tree, "premium_cents", terms) }
+}
+
+fn json_totals(tree: json.Tree, terms: Terms) -> Totals {
+  Totals {
     amounts: json_amounts(tree),
     simple_recovery: number(tree, "simple_recovery_cents"),
+    over_limit: limit_figure(tree, "over_limit_cents", terms),
+    premium: limit_figure(tree, "reinstatement_premium_cents", terms),
   }
+}
 
-  shown = member(tree, "terms")
-  terms = Terms {
-    hours: number(shown, "hours"),
-    deductible: number(shown, "deductible_cents"),
-    ceiling: number(shown, "ceiling_cents"),
-    allows_short: member(shown, "allow_short").as_bool() else panic("expected a Bool"),
-  }
+fn json_account(tree: json.Tree, terms: Terms) -> Account {
+  Account { regions: items(tree, "regions").map(json_region), totals: json_totals(tree, terms) }
+}
 
-  (settled, terms)
+pub fn from_json(report: Str) -> (Account, Terms) {
+  tree = json.Tree.read_json(report) else panic("expected JSON")
+  terms = json_terms(member(tree, "terms"))
+  (json_account(tree, terms), terms)
 }
 
 // The last four columns of a region's table.
@@ -101,13 +125,7 @@ pub data TextRegion {
   left_outside: List<Shock> = [],
 }
 
-pub data TextReport {
-  terms: Terms,
-  regions: List<TextRegion>,
-  amounts: Amounts,
-  simple_recovery: Int,
-  gain: Int,
-}
+pub data TextReport { terms: Terms, regions: List<TextRegion>, totals: Totals }
 
 fn integer(text: Str) -> Int {
   text.replace(",", "").to_int() else panic("expected a number")
@@ -133,14 +151,18 @@ fn figures(cells: [Text]) -> Figures {
 
 fn text_terms(row: Str) -> Terms {
   words = words_after("Terms: windows of", row.replace(",", ""))
+  end = words.size - if row.contains("reinstatement") { 4 } else { 0 }
   [hours, _, "deductible", deductible, "ceiling", ceiling] =
-    words.last_items(6) else panic("expected the terms")
-  Terms {
+    words[..end].last_items(6) else panic("expected the terms")
+  terms = Terms {
     hours: integer(hours),
     deductible: cents(deductible),
     ceiling: cents(ceiling),
     allows_short: row.contains(" up to "),
   }
+
+  [count, _, "premium", premium] = words[end..] else return terms
+  Terms { ..terms, reinstatements: Reinstatements(integer(count)), premium: cents(premium) }
 }
 
 fn text_region(rows: [Str]) -> TextRegion {
@@ -167,6 +189,26 @@ fn total(label: Str, row: Str) -> Int {
   cents(amount)
 }
 
+// Also checks the gain, which follows from the other totals.
+fn text_totals(rows: [Str], terms: Terms) -> Totals {
+  has_limit = terms.reinstatements is not none
+  expect rows.size == if has_limit { 7 } else { 5 }
+  totals = Totals {
+    amounts: Amounts {
+      loss: total("Total loss", rows[0]),
+      recovered: total("Recovered", rows[1]),
+      retained: total("Retained", rows[2]),
+    },
+    simple_recovery: total("Recovered by starting at the first shock", rows[3]),
+    over_limit: if has_limit { total("Unpaid over the annual limit", rows[5]) } else { 0 },
+    premium: if has_limit { total("Reinstatement premium", rows[6]) } else { 0 },
+  }
+
+  gain = total("Gained by placing the windows", rows[4])
+  expect totals.simple_recovery + gain == totals.amounts.recovered
+  totals
+}
+
 pub fn from_text(report: Str) -> TextReport {
   tables = report.split_text("\n\n").map(table => table.lines())
   var regions = List<TextRegion>()
@@ -179,17 +221,6 @@ pub fn from_text(report: Str) -> TextReport {
     }
   }
 
-  [loss, recovered, retained, simple, gain] =
-    tables[tables.size - 1] else panic("expected five totals")
-  TextReport {
-    terms: text_terms(tables[0][0]),
-    regions,
-    amounts: Amounts {
-      loss: total("Total loss", loss),
-      recovered: total("Recovered", recovered),
-      retained: total("Retained", retained),
-    },
-    simple_recovery: total("Recovered by starting at the first shock", simple),
-    gain: total("Gained by placing the windows", gain),
-  }
+  terms = text_terms(tables[0][0])
+  TextReport { terms, regions, totals: text_totals(tables[tables.size - 1], terms) }
 }

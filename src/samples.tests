@@ -5,6 +5,7 @@ import ./contract { Cents, Shock, Window }
 pub type Hour = Int where 0 <= it <= 14
 pub type SmallHours = Int where 1 <= it <= 6
 pub type SmallLoss = Int where 0 <= it <= 12
+pub type FewReinstatements = Int where 0 <= it <= 3
 
 pub fn at_hour(hour: Int) -> Moment { Moment.epoch() + hour * 1h }
 

@@ -2,9 +2,10 @@
 import printf
 import time
 import unicode
+import ./annual { Account, Totals }
 import ./contract { Shock, Terms }
 import ./money
-import ./settlement { Amounts, Region, Settlement, subtotals_fit }
+import ./settlement { Amounts, Region, subtotals_fit }
 
 fn timestamp(moment: Moment) -> Text { time.Timestamp.of(moment).text() }
 
@@ -12,7 +13,12 @@ fn terms_line(terms: Terms) -> Text {
   hours = terms.hours.with_noun("hour", "hours")
   limits = "deductible {money.format(terms.deductible)}, ceiling {money.format(terms.ceiling)}"
   length = if terms.allows_short { "up to {hours}" } else { hours }
-  "Terms: windows of {length}, {limits}\n"
+  var line = "Terms: windows of {length}, {limits}"
+  if terms.reinstatements is some(count) {
+    line.add(", {count.with_noun("reinstatement")}, premium {money.format(terms.premium)}")
+  }
+
+  line + "\n"
 }
 
 fn figures(shock_count: Int, amounts: Amounts) -> List<Text> {
@@ -51,31 +57,36 @@ fn outside_table(shocks: [Shock]) -> Text {
   unicode.format_table(rows, [:left, :left, :right])
 }
 
-fn totals_table(settled: Settlement) -> Text {
-  gain = settled.amounts.recovered - settled.simple_recovery
-  rows: List<List<Text>> = [
-    ["Total loss", money.format(settled.amounts.loss)],
-    ["Recovered", money.format(settled.amounts.recovered)],
-    ["Retained", money.format(settled.amounts.retained)],
-    ["Recovered by starting at the first shock", money.format(settled.simple_recovery)],
+fn totals_table(totals: Totals, terms: Terms) -> Text {
+  gain = totals.amounts.recovered - totals.simple_recovery
+  var rows: List<List<Text>> = [
+    ["Total loss", money.format(totals.amounts.loss)],
+    ["Recovered", money.format(totals.amounts.recovered)],
+    ["Retained", money.format(totals.amounts.retained)],
+    ["Recovered by starting at the first shock", money.format(totals.simple_recovery)],
     ["Gained by placing the windows", money.format(gain)],
   ]
+
+  if terms.reinstatements is not none {
+    rows.push(["Unpaid over the annual limit", money.format(totals.over_limit)])
+    rows.push(["Reinstatement premium", money.format(totals.premium)])
+  }
 
   unicode.format_table(rows, [:left, :right])
 }
 
-pub fn render(settled: Settlement, terms: Terms) -> Text {
-  proved require settled.amounts.recovered >= settled.simple_recovery
-  proved require every region in settled.regions { subtotals_fit(region) }
+pub fn render(account: Account, terms: Terms) -> Text {
+  proved require account.totals.amounts.recovered >= account.totals.simple_recovery
+  proved require every region in account.regions { subtotals_fit(region) }
   claim terminates
   claim never panics
 
   var report = terms_line(terms)
-  for region in settled.regions {
+  for region in account.regions {
     report.add("\nRegion: {printf.replace_control_chars(region.name)}\n{events_table(region)}")
     if not region.outside.is_empty() { report.add("\n{outside_table(region.outside)}") }
   }
 
-  report.add("\n{totals_table(settled)}")
+  report.add("\n{totals_table(account.totals, terms)}")
   report
 }
