@@ -1,13 +1,15 @@
-// Reads shocks from CSV that has the columns time, region and loss.
+// Reads shocks from CSV that has the columns time, region and loss, and for a simulation, year.
 import csv
 import time
 import unicode
-import ./contract { Cents, Shock, ShockTime, Terms, losses_fit, total_loss }
+import ./contract { Cents, Shock, ShockTime, Terms, Year, losses_fit, total_loss }
 import ./money
 
 pub table Problem | message: Str {
   not_utf8        | "the text isn't UTF-8"
   missing_column  | "the header needs the columns time, region and loss, with commas between them"
+  missing_year    | "with --years, the header needs the column year"
+  bad_year        | "the year has to be a whole number from 1 to --years, in digits"
   bad_time        | "the time has to exist, and have seconds and a zone, as in 2011-02-22T12:51:42+13:00"
   too_late        | "a window that opened at this time would close after the year 9999"
   blank_region    | "the region is blank"
@@ -73,7 +75,20 @@ fn read_loss(reader: csv.Reader) -> Cents {
   fail BadLine { line: reader.line, problem }
 }
 
-fn read_shock(reader: csv.Reader, terms: Terms, edit spellings: Map<Text, Text>) -> Shock {
+// Without a count of years, the whole input is one year.
+fn read_year(reader: csv.Reader, year_count: Year?) -> Year {
+  last = year_count else return 1
+  if cell(reader, "year").parse_digits(10) is some(year) and 1 <= year <= last { return year }
+
+  fail BadLine { line: reader.line, problem: :bad_year }
+}
+
+fn read_shock(
+  reader: csv.Reader,
+  terms: Terms,
+  year_count: Year?,
+  edit spellings: Map<Text, Text>,
+) -> Shock {
   line = reader.line
   moment = time.parse(cell(reader, "time")) else fail BadLine { line, problem: :bad_time }
 
@@ -81,11 +96,11 @@ fn read_shock(reader: csv.Reader, terms: Terms, edit spellings: Map<Text, Text>)
   if ShockTime.of(moment + terms.length()) is none { fail BadLine { line, problem: :too_late } }
 
   region = read_region(reader, edit spellings)
-  Shock { line, time: moment, region, loss: read_loss(reader) }
+  Shock { line, time: moment, region, loss: read_loss(reader), year: read_year(reader, year_count) }
 }
 
 // Returns a shock for each row. Their losses add up to an amount that fits in Cents.
-pub fn read(input: [u8], terms: Terms) -> List<Shock> {
+pub fn read(input: [u8], terms: Terms, year_count: Year? = none) -> List<Shock> {
   claim if succeeds { losses_fit(result) }
   claim terminates
   claim never panics
@@ -96,11 +111,15 @@ pub fn read(input: [u8], terms: Terms) -> List<Shock> {
     fail BadLine { line: reader.line, problem: :missing_column }
   }
 
+  if year_count is not none and not reader.names.has("year") {
+    fail BadLine { line: reader.line, problem: :missing_year }
+  }
+
   var shocks = List<Shock>(), total: Cents = 0, spellings = Map<Text, Text>()
   while reader.next() {
     invariant total == total_loss(shocks)
 
-    shock = read_shock(reader, terms, edit spellings)
+    shock = read_shock(reader, terms, year_count, edit spellings)
     total = total.checked_add(shock.loss)
       else fail BadLine { line: shock.line, problem: :too_much_loss }
 

@@ -159,3 +159,31 @@ test "the total loss has to fit" {
     problem: :too_much_loss,
   }
 }
+
+// Reads a row with each year, out of ten that were simulated.
+fn years_of(cells: [Text]) -> List<Year> {
+  rows = cells.map(year => "2020-01-01T00:00:00Z,A,0,\"{year}\"\n")
+  read("time,region,loss, Year\n{rows.join("")}", usual, 10).map(shock => shock.year)
+}
+
+test "a year is a label in digits, in any order, with any spaces around it" {
+  expect years_of(["10", " 1\t", "\u{a0}7", "007", "10"]) == [10, 1, 7, 7, 10]
+}
+
+test "a bad year is refused with its line" {
+  year = each("", "0", "11", "-1", "+1", "1.0", "1e1", "1 0", "0,1", "٣", "18446744073709551617")
+  expect years_of(["1", year]) fails BadLine { line: 3, problem: :bad_year }
+}
+
+test "the column year is needed with a count of years, and ignored without one" {
+  expect read("time,region,loss\n", usual, 10) fails BadLine { line: 1, problem: :missing_year }
+  expect read("year,time,region,loss\nx,2020-01-01T00:00:00Z,A,1", usual)[0].year == 1
+}
+
+test "spellings and the limit on the total loss cover all the years" {
+  first = "time,year,region,loss\n2020-01-01T00:00:00Z,2,A b,92233720368547758.07"
+  start = "{first}\n2020-01-01T00:00:00Z,1"
+  expect read("{start},a B,0", usual, 2)[1].region == "A b"
+  expect read("{start},A  b,0", usual, 2) fails BadLine { line: 3, problem: :lookalike }
+  expect read("{start},C,0.01", usual, 2) fails BadLine { line: 3, problem: :too_much_loss }
+}

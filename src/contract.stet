@@ -19,8 +19,11 @@ pub data Terms {
   premium: Cents = 0,
 } where premium <= ceiling
 
+// A simulated year's label, or how many were simulated. It has nothing to do with a shock's time.
+pub type Year = Int where 1 <= it <= 10_000_000
+
 // `line` is the shock's line in the input, which tells two like shocks apart.
-pub data Shock { line: Size, time: ShockTime, region: Text, loss: Cents }
+pub data Shock { line: Size, time: ShockTime, region: Text, loss: Cents, year: Year = 1 }
 
 // A window includes its start, and not its end.
 pub data Window { start: Moment, end: Moment }
