@@ -4,6 +4,7 @@ import json { Json }
 import ./annual { Account, Totals }
 import ./contract { Cents, Shock, Terms }
 import ./settlement { Event, Region }
+import ./simulation { Simulation, Statistic }
 
 // The optional members, here and below, are left out unless there's an annual limit.
 data TermsJson is Json {
@@ -46,6 +47,26 @@ data TotalsJson is Json {
 }
 
 data ReportJson is Json { terms: TermsJson, totals: Flat<TotalsJson>, regions: List<RegionJson> }
+
+data StatisticJson is Json {
+  loss_cents: Cents,
+  recovered_cents: Cents,
+  retained_cents: Cents,
+  reinstatement_premium_cents: Cents?,
+}
+
+data ReturnPeriodJson is Json { one_in: Int, statistic: Flat<StatisticJson> }
+
+data YearJson is Json { year: Int, totals: Flat<TotalsJson>, regions: List<RegionJson> }
+
+data SimulationJson is Json {
+  terms: TermsJson,
+  totals: Flat<TotalsJson>,
+  year_count: Int,
+  mean: StatisticJson,
+  return_periods: List<ReturnPeriodJson>,
+  years: List<YearJson>,
+}
 
 fn if_limited(cents: Cents, terms: Terms) -> Cents? {
   if terms.reinstatements is none { none } else { cents }
@@ -108,6 +129,38 @@ pub fn render(account: Account, terms: Terms) -> Text {
     terms: terms_json(terms),
     totals: Flat(totals_json(account.totals, terms)),
     regions: account.regions.map(region_json),
+  }
+
+  json.encode(report) + "\n"
+}
+
+fn statistic_json(statistic: Statistic, terms: Terms) -> StatisticJson {
+  StatisticJson {
+    loss_cents: statistic.loss,
+    recovered_cents: statistic.recovered,
+    retained_cents: statistic.retained,
+    reinstatement_premium_cents: if_limited(statistic.premium, terms),
+  }
+}
+
+pub fn render_years(simulated: Simulation, terms: Terms) -> Text {
+  claim terminates
+  claim never panics
+
+  report = SimulationJson {
+    terms: terms_json(terms),
+    totals: Flat(totals_json(simulated.totals, terms)),
+    year_count: simulated.year_count,
+    mean: statistic_json(simulated.mean, terms),
+    return_periods: simulated.return_periods.map(period => ReturnPeriodJson {
+      one_in: period.one_in,
+      statistic: Flat(statistic_json(period.statistic, terms)),
+    }),
+    years: simulated.years.map(settled => YearJson {
+      year: settled.year,
+      totals: Flat(totals_json(settled.account.totals, terms)),
+      regions: settled.account.regions.map(region_json),
+    }),
   }
 
   json.encode(report) + "\n"

@@ -1,5 +1,5 @@
 // quakes [FILE] --hours N --deductible AMOUNT --ceiling AMOUNT [--allow-short] [--json]
-//   [--reinstatements R [--premium AMOUNT]]
+//   [--reinstatements R [--premium AMOUNT]] [--years N]
 //
 // Reads shocks from the named file, or from standard input, and reports the contract events that
 // recover the most.
@@ -10,9 +10,10 @@ import io
 import system
 import ./annual
 import ./catalog
-import ./contract { Cents, Hours, Reinstatements, Terms }
+import ./contract { Cents, Hours, Reinstatements, Terms, Year }
 import ./json_report
 import ./money { Money }
+import ./simulation
 import ./text_report
 
 // An option's amount as it was written. A Money would call one that's too large malformed.
@@ -47,6 +48,7 @@ data Options {
   allow_short: Bool,  // let a window close early, so that another can open
   reinstatements: Reinstatements?,  // limit a year's recovery to R + 1 times the ceiling
   premium: Amount?,  // the price of reinstating one whole ceiling, which is 0 by default
+  years: Year?,  // how many years were simulated, each named in the column year
   json: Bool,  // print JSON, which also lists each event's shocks
 }
   where premium is none or reinstatements is not none, "--premium needs --reinstatements",
@@ -81,12 +83,21 @@ fn read_input(file: cli.FileOrDash?) -> List<u8> {
 fn run(options: Options) {
   terms = options.terms()
   input = read_input(options.file)
-  shocks = catalog.read(input, terms) catch e { fail Failure.bad_input("{e}") }
-  account = annual.settle(shocks, terms)
-  report = if options.json {
-    json_report.render(account, terms)
+  shocks = catalog.read(input, terms, options.years) catch e { fail Failure.bad_input("{e}") }
+  report = if options.years is some(year_count) {
+    simulated = simulation.settle(shocks, terms, year_count)
+    if options.json {
+      json_report.render_years(simulated, terms)
+    } else {
+      text_report.render_years(simulated, terms)
+    }
   } else {
-    text_report.render(account, terms)
+    account = annual.settle(shocks, terms)
+    if options.json {
+      json_report.render(account, terms)
+    } else {
+      text_report.render(account, terms)
+    }
   }
 
   io.with_stdout(printer => printer(report)) catch e {

@@ -6,6 +6,7 @@ import ./annual { Account, Totals }
 import ./contract { Shock, Terms }
 import ./money
 import ./settlement { Amounts, Region, subtotals_fit }
+import ./simulation { SettledYear, Simulation, Statistic }
 
 fn timestamp(moment: Moment) -> Text { time.Timestamp.of(moment).text() }
 
@@ -89,4 +90,67 @@ pub fn render(account: Account, terms: Terms) -> Text {
 
   report.add("\n{totals_table(account.totals, terms)}")
   report
+}
+
+fn statistic_row(label: Text, statistic: Statistic) -> List<Text> {
+  [label]
+    + [statistic.loss, statistic.recovered, statistic.retained, statistic.premium].map(money.format)
+}
+
+// The last column is the premium, which is only shown if there's an annual limit.
+fn table_with_premium(take rows: List<List<Text>>, terms: Terms) -> Text {
+  if terms.reinstatements is none {
+    for edit row in rows { _ = row.pop() }
+  }
+
+  unicode.format_table(rows, [:left, :right, :right, :right, :right, :right, :right])
+}
+
+fn years_table(years: [SettledYear], terms: Terms) -> Text {
+  var rows: List<List<Text>> = [
+    ["Year", "Shocks", "Events", "Loss", "Recovered", "Retained", "Premium"],
+  ]
+
+  for settled in years {
+    totals = settled.account.totals
+    rows.push([
+      "{settled.year}",
+      settled.shock_count.with_commas(),
+      settled.account.regions.sum(region => region.events.size).with_commas(),
+      money.format(totals.amounts.loss),
+      money.format(totals.amounts.recovered),
+      money.format(totals.amounts.retained),
+      money.format(totals.premium),
+    ])
+  }
+
+  table_with_premium(rows, terms)
+}
+
+fn statistics_table(simulated: Simulation, terms: Terms) -> Text {
+  var rows: List<List<Text>> = [
+    ["Over {simulated.year_count.with_noun("year")}", "Loss", "Recovered", "Retained", "Premium"],
+    statistic_row("Mean", simulated.mean),
+  ]
+
+  for period in simulated.return_periods {
+    rows.push(statistic_row("1 in {period.one_in.with_commas()}", period.statistic))
+  }
+
+  table_with_premium(rows, terms)
+}
+
+pub fn render_years(simulated: Simulation, terms: Terms) -> Text {
+  proved require simulated.totals.amounts.recovered >= simulated.totals.simple_recovery
+  claim terminates
+  claim never panics
+
+  parts = [
+    terms_line(terms),
+    years_table(simulated.years, terms),
+    statistics_table(simulated, terms),
+    totals_table(simulated.totals, terms),
+  ]
+
+  parts.join("\n")
 }
