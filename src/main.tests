@@ -6,9 +6,10 @@ import unicode
 import server/scenarios { CommandResult, run_command, start_command, write_file }
 import ./annual { Account }
 import ./contract { Shock }
-import ./read_back { Figures, TextReport }
+import ./read_back { Figures, TextReport, TextYear, TextYears }
 import ./samples { FewReinstatements, Hour, SmallHours, SmallLoss }
 import ./settlement { Amounts }
+import ./simulation { Statistic }
 
 const sequence: [u8] = embed "../examples/sequence.csv"
 const sequence_report: [u8] = embed "../examples/sequence.txt"
@@ -676,7 +677,7 @@ fn Case.lines(self) -> List<Text> {
 fn Case.report(self, as_json: Bool = false) -> Text { @report_on(@lines(), as_json) }
 
 // Runs the tool on these lines, with this case's terms.
-fn Case.report_on(self, lines: [Text], as_json: Bool) -> Text {
+fn Case.report_on(self, lines: [Text], as_json: Bool, year_count: Year? = none) -> Text {
   terms = @terms()
   var options =
     "--hours {@hours} --deductible {amount(terms.deductible)} --ceiling {amount(terms.ceiling)}"
@@ -685,6 +686,7 @@ fn Case.report_on(self, lines: [Text], as_json: Bool) -> Text {
     options.add(" --reinstatements {count} --premium {amount(terms.premium)}")
   }
 
+  if year_count is some(count) { options.add(" --years {count}") }
   if as_json { options.add(" --json") }
 
   outcome = run_command(options, input: lines.join("\n") + "\n")
@@ -769,7 +771,7 @@ test "a window is 72 real hours long when the clocks go forward" with scenarios 
 }
 
 // Leaves out what follows the input's order: line numbers, and the order of the regions and of the
-// shocks at one instant.
+// shocks at one instant. It leaves out each shock's year too.
 fn without_order(take settled: Account) -> Account {
   settled.regions.sort_by(region => region.name[..])
   for edit region in settled.regions {
@@ -781,7 +783,9 @@ fn without_order(take settled: Account) -> Account {
 }
 
 fn unnumbered(shocks: [Shock]) -> List<Shock> {
-  shocks.map(shock => Shock { ..shock, line: 0 }).sorted_by(shock => (shock.time, shock.loss))
+  shocks
+    .map(shock => Shock { ..shock, line: 0, year: 1 })
+    .sorted_by(shock => (shock.time, shock.loss))
 }
 
 test "the same rows in another order give the same events" (drawn: Case, seed: Int) with scenarios {
@@ -858,6 +862,89 @@ test "a row with no loss still sets the order and the spelling of the regions" w
   with_tool(() => {
     report = read_back.from_text(run_command(small_layer, input: input).stdout)
     expect report.regions.map(region => region.name) == ["WEST", "East"]
+  })
+}
+
+// Spreads rows over at most four years, so that they often share one.
+fn draw_years(row_count: Int, year_count: Year, seed: Int) -> List<Year> {
+  var rng = random.new(seed)
+  List.filled_by(row_count, _ => year_count - rng.below(min(year_count, 4)))
+}
+
+// Puts the column year first. It's in capitals, as any cell of the header may be.
+fn with_years(lines: [Text], years: [Year]) -> List<Text> {
+  List.filled_by(lines.size, at => if at == 0 {
+    "YEAR,{lines[0]}"
+  } else {
+    "{years[at - 1]},{lines[at]}"
+  })
+}
+
+type FewYears = Int where 1 <= it <= 60
+
+test "both reports of simulated years show the calculation, and the years add up" (
+  drawn: Case,
+  year_count: FewYears,
+  seed: Int,
+) with scenarios {
+  years = draw_years(drawn.rows.size, year_count, seed)
+  lines = with_years(drawn.lines(), years)
+  shocks = drawn.shocks().map(shock => Shock { ..shock, year: years[shock.line - 2] })
+  terms = drawn.terms()
+  var expected = simulation.settle(shocks, terms, year_count)
+  for edit settled in expected.years { settled.account = read_back.as_reported(settled.account) }
+
+  listed = expected.years.map(settled => {
+    Amounts { loss, recovered, retained } = settled.account.totals.amounts
+    TextYear {
+      year: settled.year,
+      shock_count: years.count(year => year == settled.year),
+      event_count: settled.account.regions.flat_map(region => region.events).size,
+      shown: Statistic { loss, recovered, retained, premium: settled.account.totals.premium },
+    }
+  })
+
+  totals = expected.totals
+  expect listed.sum(row => row.shown.loss) == totals.amounts.loss
+  expect listed.sum(row => row.shown.recovered) == totals.amounts.recovered
+  expect listed.sum(row => row.shown.retained) == totals.amounts.retained
+  expect listed.sum(row => row.shown.premium) == totals.premium
+  with_tool(() => {
+    expect read_back.years_from_json(drawn.report_on(lines, true, year_count)) == (expected, terms)
+    expect read_back.years_from_text(drawn.report_on(lines, false, year_count)) == TextYears {
+      terms,
+      years: listed,
+      year_count,
+      mean: expected.mean,
+      return_periods: expected.return_periods,
+      totals,
+    }
+  })
+}
+
+// The proof about years doesn't reach this, since another year's row can spell a region's name.
+test "each year is settled as its rows would be alone, however other years spell a region" (
+  drawn: Case,
+  year_count: Year,
+  seed: Int,
+) with scenarios {
+  years = draw_years(drawn.rows.size, year_count, seed)
+  var lines = with_years(drawn.lines(), years)
+  for at, year in years {
+    if year % 2 == 0 { lines[at + 1] = unicode.upper(lines[at + 1]) }
+  }
+
+  with_tool(() => {
+    (simulated, _) = read_back.years_from_json(drawn.report_on(lines, true, year_count))
+    expect simulated.years.map(settled => settled.year) == Set.of(years).keys().sorted()
+    for settled in simulated.years {
+      own = [lines[0]] + lines.filter(line => line.starts_with("{settled.year},"))
+      (alone, _) = read_back.from_json(drawn.report_on(own, as_json: true))
+      together = in_capitals(settled.account)
+      expect together.regions.map(region => region.name)
+        == in_capitals(alone).regions.map(region => region.name)
+      expect without_order(together) == without_order(in_capitals(alone))
+    }
   })
 }
 

@@ -4,6 +4,7 @@ import time
 import ./annual { Account, Totals }
 import ./contract { Reinstatements, Shock, Terms, Window }
 import ./settlement { Amounts, Event, Region }
+import ./simulation { ReturnPeriod, SettledYear, Simulation, Statistic }
 
 fn member(tree: json.Tree, name: Str) -> json.Tree {
   tree.get(name) else panic("a member is missing")
@@ -112,6 +113,44 @@ pub fn from_json(report: Str) -> (Account, Terms) {
   tree = json.Tree.read_json(report) else panic("expected JSON")
   terms = json_terms(member(tree, "terms"))
   (json_account(tree, terms), terms)
+}
+
+fn json_statistic(tree: json.Tree, terms: Terms) -> Statistic {
+  Amounts { loss, recovered, retained } = json_amounts(tree)
+  premium = limit_figure(tree, "reinstatement_premium_cents", terms)
+  Statistic { loss, recovered, retained, premium }
+}
+
+fn json_year(tree: json.Tree, terms: Terms) -> SettledYear {
+  year = number(tree, "year")
+  var account = json_account(tree, terms), shock_count = 0
+  for edit region in account.regions {
+    region.outside = region.outside.map(shock => Shock { ..shock, year })
+    shock_count += region.outside.size
+    for edit event in region.events {
+      event.shocks = event.shocks.map(shock => Shock { ..shock, year })
+      shock_count += event.shocks.size
+    }
+  }
+
+  SettledYear { year, shock_count, account }
+}
+
+pub fn years_from_json(report: Str) -> (Simulation, Terms) {
+  tree = json.Tree.read_json(report) else panic("expected JSON")
+  terms = json_terms(member(tree, "terms"))
+  simulated = Simulation {
+    year_count: number(tree, "year_count"),
+    years: items(tree, "years").map(year => json_year(year, terms)),
+    totals: json_totals(tree, terms),
+    mean: json_statistic(member(tree, "mean"), terms),
+    return_periods: items(tree, "return_periods").map(period => ReturnPeriod {
+      one_in: number(period, "one_in"),
+      statistic: json_statistic(period, terms),
+    }),
+  }
+
+  (simulated, terms)
 }
 
 // The last four columns of a region's table.
@@ -223,4 +262,50 @@ pub fn from_text(report: Str) -> TextReport {
 
   terms = text_terms(tables[0][0])
   TextReport { terms, regions, totals: text_totals(tables[tables.size - 1], terms) }
+}
+
+pub data TextYear { year: Int, shock_count: Int, event_count: Int, shown: Statistic }
+
+pub data TextYears {
+  terms: Terms,
+  years: List<TextYear>,
+  year_count: Int,
+  mean: Statistic,
+  return_periods: List<ReturnPeriod>,
+  totals: Totals,
+}
+
+fn text_statistic(cells: [Text], terms: Terms) -> Statistic {
+  expect cells.size == if terms.reinstatements is none { 3 } else { 4 }
+  Statistic {
+    loss: cents(cells[0]),
+    recovered: cents(cells[1]),
+    retained: cents(cells[2]),
+    premium: cents(cells.get(3) else "0.00"),
+  }
+}
+
+pub fn years_from_text(report: Str) -> TextYears {
+  [top, years, statistics, totals] =
+    report.split_text("\n\n").map(table => table.lines()) else panic("expected four parts")
+  terms = text_terms(top[0])
+  TextYears {
+    terms,
+    years: years[1..].map(row => {
+      cells = words_after("", row)
+      TextYear {
+        year: integer(cells[0]),
+        shock_count: integer(cells[1]),
+        event_count: integer(cells[2]),
+        shown: text_statistic(cells[3..], terms),
+      }
+    }),
+    year_count: integer(words_after("Over", statistics[0])[0]),
+    mean: text_statistic(words_after("Mean", statistics[1]), terms),
+    return_periods: statistics[2..].map(row => {
+      cells = words_after("1 in", row)
+      ReturnPeriod { one_in: integer(cells[0]), statistic: text_statistic(cells[1..], terms) }
+    }),
+    totals: text_totals(totals, terms),
+  }
 }
