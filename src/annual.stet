@@ -1,7 +1,9 @@
 // Settles one year, and pays its events in order until the annual limit is used up.
+part proofs/annual
+
 import ./catalog { caseless_key }
 import ./contract { Cents, Shock, Terms, is_premium, losses_fit, total_loss, within_limit }
-import ./settlement { Amounts, Due, Region }
+import ./settlement { Amounts, Due, Event, Region, subtotals_fit }
 
 // `over_limit` is what the events were due and weren't paid. `premium` is for reinstatements.
 pub data Totals { amounts: Amounts, simple_recovery: Cents, over_limit: Cents, premium: Cents }
@@ -9,18 +11,82 @@ pub data Totals { amounts: Amounts, simple_recovery: Cents, over_limit: Cents, p
 // Every recovery in an account is what's really paid.
 pub data Account { regions: List<Region>, totals: Totals }
 
+// The limit changes nothing in an event but how much of what it's due, in `full`, is paid.
+spec fn is_cut_event(event: Event, full: Event) -> Bool {
+  event.window == full.window
+    and event.shocks == full.shocks
+    and event.amounts.loss == full.amounts.loss
+    and event.amounts.recovered <= full.amounts.recovered
+    and event.amounts.recovered + event.amounts.retained == event.amounts.loss
+}
+
+spec fn is_cut_region(region: Region, full: Region) -> Bool {
+  region.name == full.name
+    and region.outside == full.outside
+    and region.events.size == full.events.size
+    and (every at, event in region.events { is_cut_event(event, full.events[at]) })
+    and region.amounts.loss == full.amounts.loss
+    and region.amounts.recovered == region.events.sum(event => event.amounts.recovered)
+    and region.amounts.recovered + region.amounts.retained == region.amounts.loss
+    and region.simple_recovery <= full.simple_recovery
+}
+
+spec fn are_cut(regions: [Region], full: [Region]) -> Bool {
+  regions.size == full.size and every at, region in regions { is_cut_region(region, full[at]) }
+}
+
+// Recovered and retained cents add up to the loss, and the simple way recovers no more.
+pub spec fn is_balanced(totals: Totals) -> Bool {
+  amounts = totals.amounts
+  amounts.recovered + amounts.retained == amounts.loss
+    and totals.simple_recovery <= amounts.recovered
+    and totals.premium <= amounts.recovered
+    and totals.over_limit <= amounts.retained
+}
+
+// A report can count the events without overflow.
+pub spec fn event_count_fits(account: Account) -> Bool {
+  account.regions.sum(region => region.events.size) <= Int.max_value()
+}
+
 // A due's place in the line for payment. `region` is its region's position.
 data Turn { region: Size, due: Due }
 
-// Pays the dues in order of opening, and then of their regions' `keys`, until the limit is used up.
-// Returns what each region gets.
-fn share_limit(limit: Cents, dues: [List<Due>], keys: [Text]) -> List<Cents> {
-  var turns = List<Turn>()
-  for region, own in dues { turns += own.map(due => Turn { region, due }) }
+// Puts all the regions' dues in order of opening, and then of their regions' `keys`.
+fn line_up(dues: [List<Due>], keys: [Text]) -> List<Turn> {
+  proved require keys.size == dues.size
+  claim every turn in result { turn.region < dues.size }
+  claim result.sum(turn => turn.due.cents) == dues.sum(own => total_due(own))
+  claim every region, own in dues { due_to(region, result) == total_due(own) }
+  claim never panics
 
-  turns.sort_by(turn => (turn.due.window.start, keys[turn.region][..]))
+  var turns = List<Turn>()
+  for region, own in dues {
+    invariant every turn in turns { turn.region < region }
+    invariant turns.sum(turn => turn.due.cents) == dues[..region].sum(own => total_due(own))
+    invariant every other in 0..region { due_to(other, turns) == total_due(dues[other]) }
+
+    turns += own.map(due => Turn { region, due })
+  }
+
+  turns.sorted_by(turn => (turn.due.window.start, keys[turn.region][..]))
+}
+
+// Pays the dues in turn until the limit is used up, and returns what each region gets.
+fn share_limit(limit: Cents, dues: [List<Due>], keys: [Text]) -> List<Cents> {
+  proved require keys.size == dues.size
+  claim result.size == dues.size
+  claim result.sum() == min(limit, dues.sum(own => total_due(own)))
+  claim every region, share in result { share <= total_due(dues[region]) }
+  claim never panics
+
+  turns = line_up(dues, keys)
   var shares: List<Cents> = List.filled(dues.size, 0), left: Cents = limit
-  for turn in turns {
+  for at, turn in turns {
+    invariant shares.size == dues.size and shares.sum() + left == limit
+    invariant left == max(limit - turns[..at].sum(turn => turn.due.cents), 0)
+    invariant every region, share in shares { share <= due_to(region, turns[..at]) }
+
     paid = min(turn.due.cents, left)
     shares[turn.region] += paid
     left -= paid
@@ -30,13 +96,25 @@ fn share_limit(limit: Cents, dues: [List<Due>], keys: [Text]) -> List<Cents> {
 }
 
 fn paying(recovered: Cents, loss: Cents) -> Amounts {
+  proved require recovered <= loss
+
   Amounts { loss, recovered, retained: loss - recovered }
 }
 
 // A region's events are in order of opening, so its share goes to the first of them.
 fn pay_events(edit region: Region, share: Cents) {
+  proved require is_payable(region), share <= region.amounts.recovered
+  claim is_cut_region(region, old region) and region.amounts.recovered == share
+  claim never panics
+
   var left: Cents = share
-  for edit event in region.events {
+  for at, edit event in region.events {
+    invariant region.events.size == (old region).events.size
+    invariant every i in 0..at { is_cut_event(region.events[i], (old region).events[i]) }
+    invariant every i in at..region.events.size { region.events[i] == (old region).events[i] }
+    invariant region.events[..at].sum(event => event.amounts.recovered) + left == share
+    invariant left <= (old region).events[at..].sum(event => event.amounts.recovered)
+
     paid = min(event.amounts.recovered, left)
     event.amounts = paying(paid, event.amounts.loss)
     left -= paid
@@ -46,18 +124,40 @@ fn pay_events(edit region: Region, share: Cents) {
 }
 
 fn event_dues(region: Region) -> List<Due> {
+  claim total_due(result) == region.events.sum(event => event.amounts.recovered)
+
   region.events.map(event => Due { window: event.window, cents: event.amounts.recovered })
 }
 
 fn apply_limit(edit regions: List<Region>, limit: Cents) {
+  proved require every region in regions { is_payable(region) }
+  claim are_cut(regions, old regions)
+  claim regions.sum(region => region.amounts.recovered)
+    == min(limit, (old regions).sum(region => region.amounts.recovered))
+  claim regions.sum(region => region.simple_recovery)
+    == min(limit, (old regions).sum(region => region.simple_recovery))
+  claim never panics
+
   // The key is the same for every spelling of a name, so it doesn't matter which row came first.
   keys = regions.map(region => caseless_key(region.name))
   shares = share_limit(limit, regions.map(event_dues), keys)
   simple_shares = share_limit(limit, regions.map(region => region.simple_dues), keys)
   for at, edit region in regions {
+    invariant regions.size == (old regions).size
+    invariant every i in 0..at {
+      is_cut_region(regions[i], (old regions)[i])
+        and regions[i].amounts.recovered == shares[i]
+        and regions[i].simple_recovery == simple_shares[i]
+    }
+
+    invariant every i in at..regions.size { regions[i] == (old regions)[i] }
+
     pay_events(edit region, shares[at])
     region.simple_recovery = simple_shares[at]
   }
+
+  prove regions.map(region => region.amounts.recovered) == shares
+  prove regions.map(region => region.simple_recovery) == simple_shares
 }
 
 pub fn settle(shocks: [Shock], terms: Terms) -> Account {
@@ -70,16 +170,31 @@ pub fn settle(shocks: [Shock], terms: Terms) -> Account {
   claim amounts.recovered == within_limit(terms, unlimited.amounts.recovered)
   claim result.totals.simple_recovery == within_limit(terms, unlimited.simple_recovery)
   claim amounts.recovered + result.totals.over_limit == unlimited.amounts.recovered
-  claim amounts.loss == total_loss(shocks) == amounts.recovered + amounts.retained
   claim is_premium(result.totals.premium, terms, amounts.recovered)
 
+  // **Only payments change.** The limit moves no window and no shock, and pays nobody more.
+  claim are_cut(result.regions, unlimited.regions)
+  claim if result.totals.over_limit == 0 { result.regions == unlimited.regions }
+
+  // **Cents add up.** The totals are those of what the regions are really paid.
+  claim amounts.loss == total_loss(shocks) and is_balanced(result.totals)
+  claim amounts.recovered == result.regions.sum(region => region.amounts.recovered)
+  claim result.totals.simple_recovery == result.regions.sum(region => region.simple_recovery)
+
+  claim terminates
+  claim never panics
+  claim event_count_fits(result) and every region in result.regions { subtotals_fit(region) }
+
   var settled = settlement.settle(shocks, terms)
+  prove every region in settled.regions { is_payable(region) }
   due = settled.amounts.recovered
   recovered = min(due, terms.annual_limit() else due)
 
   // The simple windows are never due more than the chosen ones, so they're only cut if those are.
   if recovered < due { apply_limit(edit settled.regions, recovered) }
 
+  prove are_cut(settled.regions, unlimited.regions)
+  proof counts_fit(settled.regions, unlimited.regions)
   totals = Totals {
     amounts: paying(recovered, settled.amounts.loss),
     simple_recovery: min(settled.simple_recovery, recovered),

@@ -2,7 +2,7 @@
 import printf
 import time
 import unicode
-import ./annual { Account, Totals }
+import ./annual { Account, Totals, event_count_fits }
 import ./contract { Shock, Terms }
 import ./money
 import ./settlement { Amounts, Region, subtotals_fit }
@@ -142,6 +142,7 @@ fn statistics_table(simulated: Simulation, terms: Terms) -> Text {
 
 pub fn render_years(simulated: Simulation, terms: Terms) -> Text {
   proved require simulated.totals.amounts.recovered >= simulated.totals.simple_recovery
+  proved require every settled in simulated.years { event_count_fits(settled.account) }
   claim terminates
   claim never panics
 
