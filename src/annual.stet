@@ -35,6 +35,32 @@ spec fn are_cut(regions: [Region], full: [Region]) -> Bool {
   regions.size == full.size and every at, region in regions { is_cut_region(region, full[at]) }
 }
 
+// A window is paid before another if it opens earlier, or at the same time with an earlier key.
+spec fn goes_first(opens: Int, key: Text, other_opens: Int, other_key: Text) -> Bool {
+  opens < other_opens or (opens == other_opens and key < other_key)
+}
+
+// If an event is paid anything, then each that goes before it is paid all that it's due in `full`.
+spec fn are_paid_in_order(regions: [Region], full: [Region]) -> Bool {
+  regions.size == full.size and every a, first in full {
+    every second in regions {
+      every i, earlier in first.events {
+        every later in second.events {
+          if later.amounts.recovered > 0
+              and goes_first(
+                earlier.window.start.micros(),
+                caseless_key(first.name),
+                later.window.start.micros(),
+                caseless_key(second.name),
+              ) {
+            regions[a].events.get(i) == earlier
+          }
+        }
+      }
+    }
+  }
+}
+
 // Recovered and retained cents add up to the loss, and the simple way recovers no more.
 pub spec fn is_balanced(totals: Totals) -> Bool {
   amounts = totals.amounts
@@ -58,6 +84,13 @@ fn line_up(dues: [List<Due>], keys: [Text]) -> List<Turn> {
   claim every turn in result { turn.region < dues.size }
   claim result.sum(turn => turn.due.cents) == dues.sum(own => total_due(own))
   claim every region, own in dues { due_to(region, result) == total_due(own) }
+  claim are_in_line(result, keys)
+  claim every region, own in dues {
+    every moment: Int {
+      due_to_before(region, moment, result) == due_before(moment, own)
+    }
+  }
+
   claim never panics
 
   var turns = List<Turn>()
@@ -65,6 +98,11 @@ fn line_up(dues: [List<Due>], keys: [Text]) -> List<Turn> {
     invariant every turn in turns { turn.region < region }
     invariant turns.sum(turn => turn.due.cents) == dues[..region].sum(own => total_due(own))
     invariant every other in 0..region { due_to(other, turns) == total_due(dues[other]) }
+    invariant every other in 0..region {
+      every moment: Int {
+        due_to_before(other, moment, turns) == due_before(moment, dues[other])
+      }
+    }
 
     turns += own.map(due => Turn { region, due })
   }
@@ -78,6 +116,7 @@ fn share_limit(limit: Cents, dues: [List<Due>], keys: [Text]) -> List<Cents> {
   claim result.size == dues.size
   claim result.sum() == min(limit, dues.sum(own => total_due(own)))
   claim every region, share in result { share <= total_due(dues[region]) }
+  claim are_shared_in_order(result, dues, keys)
   claim never panics
 
   turns = line_up(dues, keys)
@@ -86,12 +125,14 @@ fn share_limit(limit: Cents, dues: [List<Due>], keys: [Text]) -> List<Cents> {
     invariant shares.size == dues.size and shares.sum() + left == limit
     invariant left == max(limit - turns[..at].sum(turn => turn.due.cents), 0)
     invariant every region, share in shares { share <= due_to(region, turns[..at]) }
+    invariant every region, share in shares { share == paid_to(region, limit, turns[..at]) }
 
     paid = min(turn.due.cents, left)
     shares[turn.region] += paid
     left -= paid
   }
 
+  proof shares_keep_order(shares, limit, turns, dues, keys)
   shares
 }
 
@@ -105,6 +146,7 @@ fn paying(recovered: Cents, loss: Cents) -> Amounts {
 fn pay_events(edit region: Region, share: Cents) {
   proved require is_payable(region), share <= region.amounts.recovered
   claim is_cut_region(region, old region) and region.amounts.recovered == share
+  claim is_paid_from(share, region.events, (old region).events)
   claim never panics
 
   var left: Cents = share
@@ -113,6 +155,12 @@ fn pay_events(edit region: Region, share: Cents) {
     invariant every i in 0..at { is_cut_event(region.events[i], (old region).events[i]) }
     invariant every i in at..region.events.size { region.events[i] == (old region).events[i] }
     invariant region.events[..at].sum(event => event.amounts.recovered) + left == share
+    invariant left
+      == max(share - (old region).events[..at].sum(event => event.amounts.recovered), 0)
+    invariant every i in 0..at {
+      region.events[i].amounts.recovered == payment_from(share, (old region).events, i)
+    }
+
     invariant left <= (old region).events[at..].sum(event => event.amounts.recovered)
 
     paid = min(event.amounts.recovered, left)
@@ -125,13 +173,16 @@ fn pay_events(edit region: Region, share: Cents) {
 
 fn event_dues(region: Region) -> List<Due> {
   claim total_due(result) == region.events.sum(event => event.amounts.recovered)
+  claim every moment: Int {
+    due_before(moment, result) == events_due_before(moment, region.events)
+  }
 
   region.events.map(event => Due { window: event.window, cents: event.amounts.recovered })
 }
 
 fn apply_limit(edit regions: List<Region>, limit: Cents) {
   proved require every region in regions { is_payable(region) }
-  claim are_cut(regions, old regions)
+  claim are_cut(regions, old regions) and are_paid_in_order(regions, old regions)
   claim regions.sum(region => region.amounts.recovered)
     == min(limit, (old regions).sum(region => region.amounts.recovered))
   claim regions.sum(region => region.simple_recovery)
@@ -147,6 +198,7 @@ fn apply_limit(edit regions: List<Region>, limit: Cents) {
     invariant every i in 0..at {
       is_cut_region(regions[i], (old regions)[i])
         and regions[i].amounts.recovered == shares[i]
+        and is_paid_from(shares[i], regions[i].events, (old regions)[i].events)
         and regions[i].simple_recovery == simple_shares[i]
     }
 
@@ -158,6 +210,7 @@ fn apply_limit(edit regions: List<Region>, limit: Cents) {
 
   prove regions.map(region => region.amounts.recovered) == shares
   prove regions.map(region => region.simple_recovery) == simple_shares
+  proof events_keep_order(regions, old regions, shares, (old regions).map(event_dues), keys)
 }
 
 pub fn settle(shocks: [Shock], terms: Terms) -> Account {
@@ -175,6 +228,9 @@ pub fn settle(shocks: [Shock], terms: Terms) -> Account {
   // **Only payments change.** The limit moves no window and no shock, and pays nobody more.
   claim are_cut(result.regions, unlimited.regions)
   claim if result.totals.over_limit == 0 { result.regions == unlimited.regions }
+
+  // **In order.** Events are paid in order of opening, and then of their regions' names.
+  claim are_paid_in_order(result.regions, unlimited.regions)
 
   // **Cents add up.** The totals are those of what the regions are really paid.
   claim amounts.loss == total_loss(shocks) and is_balanced(result.totals)

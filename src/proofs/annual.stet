@@ -13,6 +13,7 @@ spec fn is_payable(region: Region) -> Bool {
     event.amounts.recovered > 0
       and event.amounts.recovered + event.amounts.retained == event.amounts.loss
   })
+    and open_in_order(region.events)
     and region.amounts.recovered == region.events.sum(event => event.amounts.recovered)
     and region.amounts.recovered + region.amounts.retained == region.amounts.loss
     and region.simple_recovery == total_due(region.simple_dues)
@@ -29,5 +30,203 @@ proof fn counts_fit(regions: [Region], full: [Region]) {
   prove regions.map(region => region.events.size) == full.map(region => region.events.size)
   prove every at, region in regions {
     region.events.map(event => event.shocks.size) == full[at].events.map(event => event.shocks.size)
+  }
+}
+
+spec fn open_in_order(events: [Event]) -> Bool {
+  every j in 0..events.size {
+    every i in 0..j {
+      events[i].window.start.micros() < events[j].window.start.micros()
+    }
+  }
+}
+
+// Here and below, a moment is in microseconds, so that every moment has a next.
+spec fn due_before(moment: Int, dues: [Due]) -> Int {
+  dues.sum(due => if due.window.start.micros() < moment { due.cents } else { 0 })
+}
+
+spec fn events_due_before(moment: Int, events: [Event]) -> Int {
+  events.sum(event => if event.window.start.micros() < moment {
+    event.amounts.recovered
+  } else {
+    0
+  })
+}
+
+spec fn due_to_before(region: Int, moment: Int, turns: [Turn]) -> Int {
+  turns.sum(turn => if turn.region == region and turn.due.window.start.micros() < moment {
+    turn.due.cents
+  } else {
+    0
+  })
+}
+
+spec fn are_in_line(turns: [Turn], keys: [Text]) -> Bool {
+  (every turn in turns { turn.region < keys.size }) and every j in 0..turns.size {
+    every i in 0..j {
+      not goes_first(
+        turns[j].due.window.start.micros(),
+        keys[turns[j].region],
+        turns[i].due.window.start.micros(),
+        keys[turns[i].region],
+      )
+    }
+  }
+}
+
+// What the region gets when these turns are paid one after another.
+spec fn paid_to(region: Int, limit: Int, turns: [Turn]) -> Int {
+  last = turns.last() else return 0
+  earlier = turns[..turns.size - 1]
+  left = max(limit - earlier.sum(turn => turn.due.cents), 0)
+  paid_to(region, limit, earlier)
+    + if last.region == region { min(last.due.cents, left) } else { 0 }
+}
+
+proof fn paid_until_used_up(region: Int, limit: Int, turns: [Turn]) {
+  claim paid_to(region, limit, turns) <= due_to(region, turns)
+  claim if turns.sum(turn => turn.due.cents) <= limit {
+    paid_to(region, limit, turns) == due_to(region, turns)
+  }
+}
+
+// If region b is paid for anything from `b_from` on, a is paid for all that's before `a_until`.
+proof fn turns_keep_order(
+  a: Int,
+  a_until: Int,
+  b: Int,
+  b_from: Int,
+  limit: Int,
+  turns: [Turn],
+  keys: [Text],
+) {
+  require are_in_line(turns, keys), 0 <= a < keys.size, 0 <= b < keys.size
+  require goes_first(a_until - 1, keys[a], b_from, keys[b])
+  claim paid_to(b, limit, turns) <= due_to_before(b, b_from, turns)
+    or paid_to(a, limit, turns) >= due_to_before(a, a_until, turns)
+  decreases turns.size
+
+  if turns.last() is some(last) {
+    earlier = turns[..turns.size - 1]
+    turns_keep_order(a, a_until, b, b_from, limit, earlier, keys)
+    paid_until_used_up(a, limit, earlier)
+    paid_until_used_up(b, limit, earlier)
+    paid_until_used_up(b, limit, turns)
+    prove due_to_before(a, a_until, earlier) <= due_to(a, earlier)
+    if last.region == a and last.due.window.start.micros() < a_until {
+      prove every turn in turns { turn.region != b or turn.due.window.start.micros() < b_from }
+      prove due_to_before(b, b_from, turns) == due_to(b, turns)
+    } else if last.region == b and last.due.window.start.micros() < b_from {
+      prove due_to_before(b, b_from, turns) == due_to_before(b, b_from, earlier) + last.due.cents
+    }
+  }
+}
+
+spec fn are_shared_in_order(shares: [Cents], dues: [List<Due>], keys: [Text]) -> Bool {
+  shares.size == dues.size == keys.size and every a in 0..dues.size {
+    every b in 0..dues.size {
+      every a_until: Int {
+        every b_from: Int {
+          if goes_first(a_until - 1, keys[a], b_from, keys[b]) {
+            shares[b] <= due_before(b_from, dues[b]) or shares[a] >= due_before(a_until, dues[a])
+          }
+        }
+      }
+    }
+  }
+}
+
+proof fn shares_keep_order(
+  shares: [Cents],
+  limit: Int,
+  turns: [Turn],
+  dues: [List<Due>],
+  keys: [Text],
+) {
+  require shares.size == dues.size == keys.size, are_in_line(turns, keys)
+  require every region, share in shares { share == paid_to(region, limit, turns) }
+  require every region, own in dues {
+    every moment: Int {
+      due_to_before(region, moment, turns) == due_before(moment, own)
+    }
+  }
+
+  claim are_shared_in_order(shares, dues, keys)
+
+  prove every a in 0..dues.size {
+    every b in 0..dues.size {
+      every a_until: Int {
+        every b_from: Int {
+          if goes_first(a_until - 1, keys[a], b_from, keys[b]) {
+            shares[b] <= due_before(b_from, dues[b]) or shares[a] >= due_before(a_until, dues[a])
+          }
+        }
+      }
+    }
+  } by {
+    turns_keep_order(a, a_until, b, b_from, limit, turns, keys)
+  }
+}
+
+// What an event gets of its region's share, once those before it are paid.
+spec fn payment_from(share: Int, full: [Event], at: Int) -> Int {
+  if not 0 <= at < full.size { return 0 }
+  min(full[at].amounts.recovered, max(share - full[..at].sum(event => event.amounts.recovered), 0))
+}
+
+spec fn is_paid_from(share: Int, events: [Event], full: [Event]) -> Bool {
+  every at, event in events { event.amounts.recovered == payment_from(share, full, at) }
+}
+
+proof fn due_around_event(events: [Event], at: Int) {
+  require open_in_order(events), 0 <= at < events.size
+
+  spec earlier = events[..at].sum(event => event.amounts.recovered)
+  claim events_due_before(events[at].window.start.micros(), events) == earlier
+  claim events_due_before(events[at].window.start.micros() + 1, events)
+    == earlier + events[at].amounts.recovered
+}
+
+proof fn events_keep_order(
+  regions: [Region],
+  full: [Region],
+  shares: [Cents],
+  dues: [List<Due>],
+  keys: [Text],
+) {
+  require are_cut(regions, full), are_shared_in_order(shares, dues, keys), full.size == dues.size
+  require every at, region in full {
+    is_payable(region)
+      and keys[at] == caseless_key(region.name)
+      and is_paid_from(shares[at], regions[at].events, region.events)
+      and every moment: Int {
+        due_before(moment, dues[at]) == events_due_before(moment, region.events)
+      }
+  }
+
+  claim are_paid_in_order(regions, full)
+
+  prove every a in 0..full.size {
+    every b in 0..full.size {
+      every i in 0..full[a].events.size {
+        every j in 0..full[b].events.size {
+          if regions[b].events[j].amounts.recovered > 0
+              and goes_first(
+                full[a].events[i].window.start.micros(),
+                keys[a],
+                full[b].events[j].window.start.micros(),
+                keys[b],
+              ) {
+            regions[a].events[i] == full[a].events[i]
+          }
+        }
+      }
+    }
+  } by {
+    due_around_event(full[a].events, i)
+    due_around_event(full[b].events, j)
+    prove shares[b] > due_before(full[b].events[j].window.start.micros(), dues[b])
+    prove shares[a] >= due_before(full[a].events[i].window.start.micros() + 1, dues[a])
   }
 }
