@@ -3,7 +3,7 @@ part proofs/annual
 
 import ./catalog { caseless_key }
 import ./contract { Cents, Shock, Terms, is_premium, losses_fit, total_loss, within_limit }
-import ./settlement { Amounts, Due, Event, Region, subtotals_fit }
+import ./settlement { Amounts, Due, Event, Region, have_same_losses, subtotals_fit }
 
 // `over_limit` is what the events were due and weren't paid. `premium` is for reinstatements.
 pub data Totals { amounts: Amounts, simple_recovery: Cents, over_limit: Cents, premium: Cents }
@@ -259,4 +259,12 @@ pub fn settle(shocks: [Shock], terms: Terms) -> Account {
   }
 
   Account { regions: settled.regions, totals }
+}
+
+// **Same losses, same year.** Neither the rows' order nor rows with no loss change a year's totals.
+pub proof fn only_losses_count(a: List<Shock>, b: List<Shock>, terms: Terms) {
+  require losses_fit(a), losses_fit(b), have_same_losses(a, b)
+  claim settle(a, terms).totals == settle(b, terms).totals
+
+  settlement.rows_with_no_loss_are_ignored(a, b, terms)
 }

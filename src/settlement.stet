@@ -258,7 +258,7 @@ spec fn rows_with_loss(shocks: [Shock]) -> [Shock] {
 }
 
 // The two lists differ only in their order, and in rows with no loss.
-spec fn have_same_losses(a: [Shock], b: [Shock]) -> Bool {
+pub spec fn have_same_losses(a: [Shock], b: [Shock]) -> Bool {
   is_permutation(rows_with_loss(a), rows_with_loss(b))
 }
 
