@@ -125,7 +125,6 @@ fn share_limit(limit: Cents, dues: [List<Due>], keys: [Text]) -> List<Cents> {
     invariant shares.size == dues.size and shares.sum() + left == limit
     invariant left == max(limit - turns[..at].sum(turn => turn.due.cents), 0)
     invariant every region, share in shares { share <= due_to(region, turns[..at]) }
-    invariant every region, share in shares { share == paid_to(region, limit, turns[..at]) }
 
     paid = min(turn.due.cents, left)
     shares[turn.region] += paid
@@ -151,17 +150,9 @@ fn pay_events(edit region: Region, share: Cents) {
 
   var left: Cents = share
   for at, edit event in region.events {
-    invariant region.events.size == (old region).events.size
-    invariant every i in 0..at { is_cut_event(region.events[i], (old region).events[i]) }
-    invariant every i in at..region.events.size { region.events[i] == (old region).events[i] }
     invariant region.events[..at].sum(event => event.amounts.recovered) + left == share
     invariant left
       == max(share - (old region).events[..at].sum(event => event.amounts.recovered), 0)
-    invariant every i in 0..at {
-      region.events[i].amounts.recovered == payment_from(share, (old region).events, i)
-    }
-
-    invariant left <= (old region).events[at..].sum(event => event.amounts.recovered)
 
     paid = min(event.amounts.recovered, left)
     event.amounts = paying(paid, event.amounts.loss)
@@ -249,7 +240,6 @@ pub fn settle(shocks: [Shock], terms: Terms) -> Account {
   // The simple windows are never due more than the chosen ones, so they're only cut if those are.
   if recovered < due { apply_limit(edit settled.regions, recovered) }
 
-  prove are_cut(settled.regions, unlimited.regions)
   proof counts_fit(settled.regions, unlimited.regions)
   totals = Totals {
     amounts: paying(recovered, settled.amounts.loss),

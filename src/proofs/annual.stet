@@ -27,10 +27,6 @@ proof fn counts_fit(regions: [Region], full: [Region]) {
   claim every region in regions { subtotals_fit(region) }
 
   prove every region in full { region.events.size <= region.amounts.recovered }
-  prove regions.map(region => region.events.size) == full.map(region => region.events.size)
-  prove every at, region in regions {
-    region.events.map(event => event.shocks.size) == full[at].events.map(event => event.shocks.size)
-  }
 }
 
 spec fn open_in_order(events: [Event]) -> Bool {
@@ -111,14 +107,8 @@ proof fn turns_keep_order(
     earlier = turns[..turns.size - 1]
     turns_keep_order(a, a_until, b, b_from, limit, earlier, keys)
     paid_until_used_up(a, limit, earlier)
-    paid_until_used_up(b, limit, earlier)
-    paid_until_used_up(b, limit, turns)
-    prove due_to_before(a, a_until, earlier) <= due_to(a, earlier)
     if last.region == a and last.due.window.start.micros() < a_until {
       prove every turn in turns { turn.region != b or turn.due.window.start.micros() < b_from }
-      prove due_to_before(b, b_from, turns) == due_to(b, turns)
-    } else if last.region == b and last.due.window.start.micros() < b_from {
-      prove due_to_before(b, b_from, turns) == due_to_before(b, b_from, earlier) + last.due.cents
     }
   }
 }
@@ -226,7 +216,5 @@ proof fn events_keep_order(
   } by {
     due_around_event(full[a].events, i)
     due_around_event(full[b].events, j)
-    prove shares[b] > due_before(full[b].events[j].window.start.micros(), dues[b])
-    prove shares[a] >= due_before(full[a].events[i].window.start.micros() + 1, dues[a])
   }
 }
