@@ -42,6 +42,7 @@ The input is CSV in UTF-8, from a file or from standard input, with a row for ea
 | `time` | A time with seconds and a zone, such as `2026-03-03T16:35:00Z` or `2026-03-04T05:35:00+13:00` |
 | `region` | Any name. Case and the spaces around it don't matter. Two names that otherwise differ only in spacing or invisible characters are refused |
 | `loss` | An amount of 0 or more, in whole cents and with no commas, such as `1250000.50` or `2.5e6` |
+| `year` | Only with `--years N`: a whole number from 1 to N, in digits. It's just a label, and times aren't checked against it |
 
 ## Options
 | Option | Meaning |
@@ -50,6 +51,9 @@ The input is CSV in UTF-8, from a file or from standard input, with a row for ea
 | `--deductible AMOUNT` | The part of each event's loss that isn't recovered |
 | `--ceiling AMOUNT` | The most that one event recovers, after the deductible |
 | `--allow-short` | Lets a window close early, so that another can open. Use it only if your contract does: every large shock can then be an event of its own |
+| `--reinstatements R` | Limits a year's recovery, over all its regions, to R + 1 times the ceiling. R is 0 to 1,000 |
+| `--premium AMOUNT` | The price of reinstating one whole ceiling, which is 0 by default. It needs `--reinstatements`, and can't exceed the ceiling |
+| `--years N` | How many years were simulated, from 1 to 10,000,000. Without it, the whole input is one year |
 | `--json` | Prints JSON, with amounts in cents and a list of each event's shocks |
 
 A window includes the moment at which it opens, and not the one at which it closes. It may open at any time from its region's first loss on, even between shocks. So after any earlier loss, even of one cent, two shocks a second apart can be separate events. Give each sequence its own file or its own region name. There's no limit on the number of events.
@@ -60,8 +64,39 @@ A row with a loss of 0 has no say in any window. It's still checked, listed and 
 
 The exit code is 0 for a report, 1 for a mistake in the input, 2 for a wrong option or a file that can't be read, and 3 if the report couldn't be written. A pipe that's closed early, as by `| head`, ends it quietly with 141.
 
+## The annual limit
+`--reinstatements` moves no window. Events are paid in order of opening until the limit is used up, and those that open together go by region name, ignoring case, in Unicode order. An event that's cut, even to nothing, is still an event, and its unpaid part is retained. Every figure shows what's really paid, and the totals add what went unpaid over the limit, and the reinstatement premium.
+
+The windows of starting at the first shock are paid in the same way, from an equal limit of their own. One region may then do worse than that figure, but a year never does.
+
+A year's reinstatement premium is `--premium` times its recovery, counted up to R ceilings, divided by the ceiling. It's rounded to the nearest cent, with halves up, and changes neither recovered nor retained.
+
+## Simulated years
+With `--years`, each year is settled as if its rows were the whole input. But regions' names are matched across the whole file, and the limit on the total loss covers all of it. The text report lists the years that have rows, in place of the regions, and then the mean and the tail. The JSON also has each year's regions, events and shocks.
+
+```text
+Year  Shocks  Events    Loss  Recovered  Retained  Premium
+3          3       3  205.00     100.00    105.00     3.33
+7          1       0    0.01       0.00      0.01     0.00
+9          1       1  200.00      50.00    150.00     3.33
+12         2       1  120.00      50.00     70.00     3.33
+15         1       0    0.00       0.00      0.00     0.00
+20         1       1   22.50      12.50     10.00     0.83
+
+Over 25 years    Loss  Recovered  Retained  Premium
+Mean            21.90       8.50     13.40     0.43
+1 in 10        200.00      50.00    105.00     3.33
+1 in 25        205.00     100.00    150.00     3.33
+```
+
+Both cover all N years, and a year with no rows counts as zeros. Each mean is rounded to the nearest cent, with halves up, except that mean retained is mean loss less mean recovered, as shown.
+
+"1 in T" is the k-th largest of the N years, where k is N / T rounded down. It's given for each T of 10, 25, 50, 100, 200, 250, 500 and 1,000 that's at most N. **Each column is ranked by itself, so these rows needn't add up:** above, the largest recovery is year 3's, and the most retained is year 9's.
+
 ## What's proved
 These hold for any shocks that the reader accepts and any terms, with or without `--allow-short`. They start from the shocks as they were read, and stop at the figures that are handed to a report.
+
+In each year, before any annual limit:
 - Windows in one region never overlap, have a length that the terms allow, and don't open before its first loss above 0.
 - Each shock, even one with no loss, is listed exactly once: in the event of its own region whose window covers it, or as left outside if none does.
 - Each event recovers its shocks' loss above the deductible, up to the ceiling. That's always something, and never more than was lost.
@@ -72,7 +107,20 @@ These hold for any shocks that the reader accepts and any terms, with or without
 - Adding or removing shocks with no loss changes no region's windows or totals, and none of the overall totals, including the figures for starting at the first shock. A region that comes or goes with them has no events and no amounts.
 - Recovered and retained cents add up to the loss, for each event, for each region and in total.
 
-It's also proved that reading any bytes as CSV, placing the windows and composing either report all finish, and never overflow or panic. That doesn't limit their time, or rule out running out of memory.
+With an annual limit:
+- A year recovers exactly what it would with no limit, or its limit if that's less, and the difference is what's shown as unpaid. The year's figure for starting at the first shock is limited in the same way, and is never more than the year recovers.
+- The limit changes no window, no loss and no listing of a shock, and no event is paid more than it would be without it. If nothing goes unpaid, as with no limit, every region is just as above.
+- If an event is paid anything, every event that opens earlier is paid in full, and so is each that opens with it under an earlier name. Putting names in lower case for that is only tested.
+- Recovered and retained cents still add up to the loss, for each event, for each region and for the year. The events' payments add up to their region's, and the regions' to the year's.
+- The premium is its formula's exact value, rounded once, and is never more than the year recovers.
+- Neither the order of the shocks nor those with no loss change a year's totals.
+
+With simulated years:
+- Each year that has shocks is listed once, in rising order, and is settled exactly as its own shocks would be alone.
+- The closing totals are the sums of the years', and recovered and retained cents add up to the loss, there and in the mean.
+- The mean loss, recovery and premium are the totals over N, to the nearest cent with halves up. Each "1 in T" that's given is the k-th largest in its column, counting the years with no rows as zeros.
+
+It's also proved that reading any bytes as CSV, placing the windows, paying them, working out the years' figures and composing either report all finish, and never overflow or panic. That doesn't limit their time, or rule out running out of memory.
 
 ## What's only tested
 - That the CSV and the options are read rightly, that valid ones are accepted and bad ones refused, and that a region's spellings are matched or refused. To the proofs, two names that aren't matched are simply two regions.
@@ -80,9 +128,11 @@ It's also proved that reading any bytes as CSV, placing the windows and composin
 - That the reports show the proved figures. Both are read back on generated inputs: the JSON has to equal the calculation, and the text has to add up and agree with the JSON.
 - That times written in other zones give the same report, and that a file's shuffled rows give the same events, even if another spelling of a region then comes first.
 - That a row with no loss is checked like any other, and can give its region its spelling. The proof about such rows takes the regions' names as they were read.
+- Under an annual limit, each region's part of the figure for starting at the first shock, and that neither row order nor rows with no loss change what each event is paid.
+- That another year's spelling of a region changes none of a year's windows or amounts, and which "1 in T" rows are given.
 - The order in which regions and shocks are listed.
 - Reading files, writing the output, and each exit code.
-- A million shocks, through the built program.
+- A million shocks through the built program, as one year and as 100,000.
 
 ## Speed
-A million shocks take 1 to 3 seconds, and 250 to 450 MB, or up to 5 seconds and 600 MB if each has a region of its own. The slow case is a long, unbroken run of paying events that ends in a far denser burst, where time and memory both grow as the events times the shocks in the burst. Before a burst of 100,000 shocks, 30 back-to-back events at the ceiling took under a second, and 1,217 of them (ten years of 72 hours) took about 35 seconds and 1.4 GB.
+A million shocks take 1 to 3 seconds and 300 to 750 MB, as one year or as 100,000. If each has a region or a year of its own, they take up to 5 seconds and 1.5 GB. The slow case is a long, unbroken run of paying events that ends in a far denser burst, where time and memory both grow as the events times the shocks in the burst. Before a burst of 100,000 shocks, 30 back-to-back events at the ceiling took under a second, and 1,217 of them (ten years of 72 hours) took about 35 seconds and 1.4 GB.
