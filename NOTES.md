@@ -8,7 +8,7 @@ Without `--years`, the whole input is one year. With it, a region's rules hold i
 
 1. Windows in one region never overlap, and none is longer than the contract allows.
 2. Every row, even one with no loss, is listed exactly once: in one event of its own region, or as left outside.
-3. An event is due its loss above the deductible, up to the ceiling. It recovers that unless the annual limit cuts it, and never more than was lost.
+3. An event is due its loss above the deductible, up to the ceiling, or with `--share`, less than a cent from its exact share of that. It recovers that unless the annual limit cuts it, and never more than was lost.
 4. No window opens before its region's first loss above 0, and no other windows that the contract allows would recover more in the year.
 5. The chosen windows never recover less than simply starting at the first shock, which means the first that caused a loss. That holds of every year, and with no annual limit, of every region too.
 6. Recovered and retained cents add up to the loss in every event, region and year, in total and in the mean.
@@ -19,6 +19,8 @@ Without `--years`, the whole input is one year. With it, a region's rules hold i
 11. Adding or removing valid rows with no loss never changes a window or an amount, including the figure for starting at the first shock.
 12. A year recovers exactly what it would with no limit, or its limit if that's less.
 13. One year's rows never change another year's windows or amounts.
+14. A share changes no window, no loss and no listing of a shock.
+15. A share of 100 gives the same figures as no share.
 
 ## Other rules
 - Windows run for the full hours, unless `--allow-short` is given.
@@ -27,7 +29,7 @@ Without `--years`, the whole input is one year. With it, a region's rules hold i
 - There's no limit on the input's size, even for the slow case in README.md.
 - From its region's first loss on, a window may open at any time, even between shocks. One cent counts as a loss.
 - "Starting at the first shock" opens a full window at the region's first loss, and then at each loss above 0 that isn't yet covered.
-- A window that would recover nothing with no annual limit isn't an event, and its losses are left outside. One that the limit cuts, even to nothing, is still an event.
+- A window that would recover nothing from the whole layer with no annual limit isn't an event, and its losses are left outside. One that the share or the limit cuts, even to nothing, is still an event.
 - Ties are settled in order of time: where the first window opens, then where it closes, then where the next opens, and so on.
 - Where windows recover the same, the one that opens at the earlier shock with a loss is chosen. A window opens at any other time only where opening it later would recover less. The number of events isn't minimized.
 - A short window closes exactly where the next one opens. Where two cuts recover the same, the later is chosen.
@@ -44,12 +46,14 @@ Without `--years`, the whole input is one year. With it, a region's rules hold i
 - An option that's given twice takes its last value.
 - A loss, the whole file's total loss, a deductible, a ceiling or a premium over 92,233,720,368,547,758.07 is refused, and so is a shock whose window would close after the year 9999.
 - A loss, a deductible, a ceiling or a premium over that limit is called too large, however long its exponent, in a message that gives the limit and the option or the line. One that's negative or has a fraction of a cent never is, whatever its size.
-- The annual limit is one ceiling more than `--reinstatements`, for all of a year's regions together. It may be over the largest amount, and then cuts nothing. It moves no window.
+- `--share` is read by its value, as an amount is, so "62.500" and "6.25e1" are 62.5, and "62.505" is refused.
+- A share is rounded on each region's running total, in order of time, to the nearest cent with halves up. An event is due what it adds to that rounded total, and so is each window of starting at the first shock. Rounding each event by itself would break rules 4 and 5.
+- The annual limit is one ceiling more than `--reinstatements`, for all of a year's regions together. With `--share`, it's that share of them, rounded once to the nearest cent with halves up. It may be over the largest amount, and then cuts nothing. It moves no window.
 - Events are paid in order of opening until the limit is used up. So are the windows of starting at the first shock, from an equal limit of their own.
 - Events that open together are paid by region name, ignoring case. Names are compared by code point, in lower case and with accents composed, so "_a" is before "Alps", "Zug" is before "Évian", and "İzmir" counts as "izmir".
-- What's unpaid over the limit is that of the chosen windows.
+- What's unpaid over the limit is what the chosen windows were due, at the share, and weren't paid.
 - `--premium` needs `--reinstatements` even if it's 0, and can't exceed the ceiling.
-- A year's reinstatement premium is `--premium` times its recovery, counted up to `--reinstatements` ceilings, divided by the ceiling. It's 0 if the ceiling is, and changes neither recovered nor retained.
+- A year's reinstatement premium is `--premium` times its recovery, counted up to the exact, unrounded share of `--reinstatements` ceilings, divided by the whole ceiling. It's 0 if the ceiling is, and changes neither recovered nor retained.
 - Each year's premium, and each mean, is rounded once to the nearest cent, with halves up. The premium's total, mean and "1 in T" come from the years' rounded premiums. Mean retained is mean loss less mean recovered, as shown.
 - A year is a label from 1 to `--years`, in the digits 0 to 9, so "007" is year 7 and "+7" and "7.0" are refused. It's printed with no commas, while counts and "1 in 1,000" have them.
 - A year with no rows counts as zeros, and isn't listed. One whose rows all lost nothing is listed.
