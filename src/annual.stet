@@ -111,28 +111,28 @@ fn line_up(dues: [List<Due>], keys: [Text]) -> List<Turn> {
 }
 
 // Pays the dues in turn until the limit is used up, and returns what each region gets.
-fn share_limit(limit: Cents, dues: [List<Due>], keys: [Text]) -> List<Cents> {
+fn allot_limit(limit: Cents, dues: [List<Due>], keys: [Text]) -> List<Cents> {
   proved require keys.size == dues.size
   claim result.size == dues.size
   claim result.sum() == min(limit, dues.sum(own => total_due(own)))
-  claim every region, share in result { share <= total_due(dues[region]) }
-  claim are_shared_in_order(result, dues, keys)
+  claim every region, portion in result { portion <= total_due(dues[region]) }
+  claim are_allotted_in_order(result, dues, keys)
   claim never panics
 
   turns = line_up(dues, keys)
-  var shares: List<Cents> = List.filled(dues.size, 0), left: Cents = limit
+  var portions: List<Cents> = List.filled(dues.size, 0), left: Cents = limit
   for at, turn in turns {
-    invariant shares.size == dues.size and shares.sum() + left == limit
+    invariant portions.size == dues.size and portions.sum() + left == limit
     invariant left == max(limit - turns[..at].sum(turn => turn.due.cents), 0)
-    invariant every region, share in shares { share <= due_to(region, turns[..at]) }
+    invariant every region, portion in portions { portion <= due_to(region, turns[..at]) }
 
     paid = min(turn.due.cents, left)
-    shares[turn.region] += paid
+    portions[turn.region] += paid
     left -= paid
   }
 
-  proof shares_keep_order(shares, limit, turns, dues, keys)
-  shares
+  proof portions_keep_order(portions, limit, turns, dues, keys)
+  portions
 }
 
 fn paying(recovered: Cents, loss: Cents) -> Amounts {
@@ -141,25 +141,25 @@ fn paying(recovered: Cents, loss: Cents) -> Amounts {
   Amounts { loss, recovered, retained: loss - recovered }
 }
 
-// A region's events are in order of opening, so its share goes to the first of them.
-fn pay_events(edit region: Region, share: Cents) {
-  proved require is_payable(region), share <= region.amounts.recovered
-  claim is_cut_region(region, old region) and region.amounts.recovered == share
-  claim is_paid_from(share, region.events, (old region).events)
+// A region's events are in order of opening, so its portion goes to the first of them.
+fn pay_events(edit region: Region, portion: Cents) {
+  proved require is_payable(region), portion <= region.amounts.recovered
+  claim is_cut_region(region, old region) and region.amounts.recovered == portion
+  claim is_paid_from(portion, region.events, (old region).events)
   claim never panics
 
-  var left: Cents = share
+  var left: Cents = portion
   for at, edit event in region.events {
-    invariant region.events[..at].sum(event => event.amounts.recovered) + left == share
+    invariant region.events[..at].sum(event => event.amounts.recovered) + left == portion
     invariant left
-      == max(share - (old region).events[..at].sum(event => event.amounts.recovered), 0)
+      == max(portion - (old region).events[..at].sum(event => event.amounts.recovered), 0)
 
     paid = min(event.amounts.recovered, left)
     event.amounts = paying(paid, event.amounts.loss)
     left -= paid
   }
 
-  region.amounts = paying(share, region.amounts.loss)
+  region.amounts = paying(portion, region.amounts.loss)
 }
 
 fn event_dues(region: Region) -> List<Due> {
@@ -182,26 +182,26 @@ fn apply_limit(edit regions: List<Region>, limit: Cents) {
 
   // The key is the same for every spelling of a name, so it doesn't matter which row came first.
   keys = regions.map(region => caseless_key(region.name))
-  shares = share_limit(limit, regions.map(event_dues), keys)
-  simple_shares = share_limit(limit, regions.map(region => region.simple_dues), keys)
+  portions = allot_limit(limit, regions.map(event_dues), keys)
+  simple_portions = allot_limit(limit, regions.map(region => region.simple_dues), keys)
   for at, edit region in regions {
     invariant regions.size == (old regions).size
     invariant every i in 0..at {
       is_cut_region(regions[i], (old regions)[i])
-        and regions[i].amounts.recovered == shares[i]
-        and is_paid_from(shares[i], regions[i].events, (old regions)[i].events)
-        and regions[i].simple_recovery == simple_shares[i]
+        and regions[i].amounts.recovered == portions[i]
+        and is_paid_from(portions[i], regions[i].events, (old regions)[i].events)
+        and regions[i].simple_recovery == simple_portions[i]
     }
 
     invariant every i in at..regions.size { regions[i] == (old regions)[i] }
 
-    pay_events(edit region, shares[at])
-    region.simple_recovery = simple_shares[at]
+    pay_events(edit region, portions[at])
+    region.simple_recovery = simple_portions[at]
   }
 
-  prove regions.map(region => region.amounts.recovered) == shares
-  prove regions.map(region => region.simple_recovery) == simple_shares
-  proof events_keep_order(regions, old regions, shares, (old regions).map(event_dues), keys)
+  prove regions.map(region => region.amounts.recovered) == portions
+  prove regions.map(region => region.simple_recovery) == simple_portions
+  proof events_keep_order(regions, old regions, portions, (old regions).map(event_dues), keys)
 }
 
 pub fn settle(shocks: [Shock], terms: Terms) -> Account {

@@ -113,13 +113,14 @@ proof fn turns_keep_order(
   }
 }
 
-spec fn are_shared_in_order(shares: [Cents], dues: [List<Due>], keys: [Text]) -> Bool {
-  shares.size == dues.size == keys.size and every a in 0..dues.size {
+spec fn are_allotted_in_order(portions: [Cents], dues: [List<Due>], keys: [Text]) -> Bool {
+  portions.size == dues.size == keys.size and every a in 0..dues.size {
     every b in 0..dues.size {
       every a_until: Int {
         every b_from: Int {
           if goes_first(a_until - 1, keys[a], b_from, keys[b]) {
-            shares[b] <= due_before(b_from, dues[b]) or shares[a] >= due_before(a_until, dues[a])
+            portions[b] <= due_before(b_from, dues[b])
+              or portions[a] >= due_before(a_until, dues[a])
           }
         }
       }
@@ -127,29 +128,30 @@ spec fn are_shared_in_order(shares: [Cents], dues: [List<Due>], keys: [Text]) ->
   }
 }
 
-proof fn shares_keep_order(
-  shares: [Cents],
+proof fn portions_keep_order(
+  portions: [Cents],
   limit: Int,
   turns: [Turn],
   dues: [List<Due>],
   keys: [Text],
 ) {
-  require shares.size == dues.size == keys.size, are_in_line(turns, keys)
-  require every region, share in shares { share == paid_to(region, limit, turns) }
+  require portions.size == dues.size == keys.size, are_in_line(turns, keys)
+  require every region, portion in portions { portion == paid_to(region, limit, turns) }
   require every region, own in dues {
     every moment: Int {
       due_to_before(region, moment, turns) == due_before(moment, own)
     }
   }
 
-  claim are_shared_in_order(shares, dues, keys)
+  claim are_allotted_in_order(portions, dues, keys)
 
   prove every a in 0..dues.size {
     every b in 0..dues.size {
       every a_until: Int {
         every b_from: Int {
           if goes_first(a_until - 1, keys[a], b_from, keys[b]) {
-            shares[b] <= due_before(b_from, dues[b]) or shares[a] >= due_before(a_until, dues[a])
+            portions[b] <= due_before(b_from, dues[b])
+              or portions[a] >= due_before(a_until, dues[a])
           }
         }
       }
@@ -159,14 +161,17 @@ proof fn shares_keep_order(
   }
 }
 
-// What an event gets of its region's share, once those before it are paid.
-spec fn payment_from(share: Int, full: [Event], at: Int) -> Int {
+// What an event gets of its region's portion, once those before it are paid.
+spec fn payment_from(portion: Int, full: [Event], at: Int) -> Int {
   if not 0 <= at < full.size { return 0 }
-  min(full[at].amounts.recovered, max(share - full[..at].sum(event => event.amounts.recovered), 0))
+  min(
+    full[at].amounts.recovered,
+    max(portion - full[..at].sum(event => event.amounts.recovered), 0),
+  )
 }
 
-spec fn is_paid_from(share: Int, events: [Event], full: [Event]) -> Bool {
-  every at, event in events { event.amounts.recovered == payment_from(share, full, at) }
+spec fn is_paid_from(portion: Int, events: [Event], full: [Event]) -> Bool {
+  every at, event in events { event.amounts.recovered == payment_from(portion, full, at) }
 }
 
 proof fn due_around_event(events: [Event], at: Int) {
@@ -181,15 +186,17 @@ proof fn due_around_event(events: [Event], at: Int) {
 proof fn events_keep_order(
   regions: [Region],
   full: [Region],
-  shares: [Cents],
+  portions: [Cents],
   dues: [List<Due>],
   keys: [Text],
 ) {
-  require are_cut(regions, full), are_shared_in_order(shares, dues, keys), full.size == dues.size
+  require are_cut(regions, full),
+    are_allotted_in_order(portions, dues, keys),
+    full.size == dues.size
   require every at, region in full {
     is_payable(region)
       and keys[at] == caseless_key(region.name)
-      and is_paid_from(shares[at], regions[at].events, region.events)
+      and is_paid_from(portions[at], regions[at].events, region.events)
       and every moment: Int {
         due_before(moment, dues[at]) == events_due_before(moment, region.events)
       }
