@@ -3,37 +3,15 @@ part proofs/annual
 
 import ./catalog { caseless_key }
 import ./contract { Cents, Shock, Terms, is_premium, losses_fit, total_loss, within_limit }
-import ./settlement { Amounts, Due, Event, Region, have_same_losses, subtotals_fit }
+import ./settlement {
+  Amounts, Due, Event, Region, are_cut, have_same_losses, is_cut_region, paying, subtotals_fit,
+}
 
 // `over_limit` is what the events were due and weren't paid. `premium` is for reinstatements.
 pub data Totals { amounts: Amounts, simple_recovery: Cents, over_limit: Cents, premium: Cents }
 
 // Every recovery in an account is what's really paid.
 pub data Account { regions: List<Region>, totals: Totals }
-
-// The limit changes nothing in an event but how much of what it's due, in `full`, is paid.
-spec fn is_cut_event(event: Event, full: Event) -> Bool {
-  event.window == full.window
-    and event.shocks == full.shocks
-    and event.amounts.loss == full.amounts.loss
-    and event.amounts.recovered <= full.amounts.recovered
-    and event.amounts.recovered + event.amounts.retained == event.amounts.loss
-}
-
-spec fn is_cut_region(region: Region, full: Region) -> Bool {
-  region.name == full.name
-    and region.outside == full.outside
-    and region.events.size == full.events.size
-    and (every at, event in region.events { is_cut_event(event, full.events[at]) })
-    and region.amounts.loss == full.amounts.loss
-    and region.amounts.recovered == region.events.sum(event => event.amounts.recovered)
-    and region.amounts.recovered + region.amounts.retained == region.amounts.loss
-    and region.simple_recovery <= full.simple_recovery
-}
-
-spec fn are_cut(regions: [Region], full: [Region]) -> Bool {
-  regions.size == full.size and every at, region in regions { is_cut_region(region, full[at]) }
-}
 
 // A window is paid before another if it opens earlier, or at the same time with an earlier key.
 spec fn goes_first(opens: Int, key: Text, other_opens: Int, other_key: Text) -> Bool {
@@ -133,12 +111,6 @@ fn allot_limit(limit: Cents, dues: [List<Due>], keys: [Text]) -> List<Cents> {
 
   proof portions_keep_order(portions, limit, turns, dues, keys)
   portions
-}
-
-fn paying(recovered: Cents, loss: Cents) -> Amounts {
-  proved require recovered <= loss
-
-  Amounts { loss, recovered, retained: loss - recovered }
 }
 
 // A region's events are in order of opening, so its portion goes to the first of them.

@@ -8,8 +8,14 @@ pub type ShockTime = Moment where -62_167_219_200_000_000 <= it.micros() < 253_4
 
 pub type Reinstatements = Int where 0 <= it <= 1000
 
+// A share of the layer, in hundredths of a percent.
+pub type BasisPoints = Int where 1 <= it <= whole_share
+
+const whole_share = 10_000
+
 // A window runs for all of `hours`, unless the contract allows short ones. There's an annual limit
-// only if `reinstatements` is given. `premium` is the price of reinstating one whole ceiling.
+// only if `reinstatements` is given. `premium` is the price of reinstating one whole ceiling. The
+// amounts are for the whole layer, even if only a `share` of it is placed.
 pub data Terms {
   hours: Hours,
   deductible: Cents,
@@ -17,6 +23,7 @@ pub data Terms {
   allows_short: Bool = false,
   reinstatements: Reinstatements? = none,
   premium: Cents = 0,
+  share: BasisPoints? = none,
 } where premium <= ceiling
 
 // A simulated year's label, or how many were simulated. It has nothing to do with a shock's time.
@@ -34,7 +41,7 @@ pub fn Terms.length(self) -> Duration { @hours * 1h }
 
 pub fn Terms.full_window(self, start: Moment) -> Window { Window { start, end: start + @length() } }
 
-// Returns what the reinsurer pays for one event with this loss.
+// Returns what the whole layer pays for one event with this loss.
 pub fn Terms.recovery(self, loss: Cents) -> Cents {
   // **Payment.** An event recovers its loss above the deductible, up to the ceiling.
   claim result == payment(self, loss)
@@ -47,6 +54,27 @@ pub fn Terms.recovery(self, loss: Cents) -> Cents {
 
 pub spec fn payment(terms: Terms, loss: Int) -> Int {
   min(max(loss - terms.deductible, 0), terms.ceiling)
+}
+
+pub fn Terms.whole_layer(self) -> Terms { Terms { ..self, share: none } }
+
+fn Terms.basis_points(self) -> BasisPoints { @share else whole_share }
+
+// Returns the placed share of an amount, to the nearest cent with halves up.
+pub fn Terms.share_of(self, cents: Cents) -> Cents {
+  claim result == at_share(self, cents)
+  claim never panics
+
+  cents.mul_div(@basis_points(), whole_share, :half_up) else panic("a share is at most the whole")
+}
+
+// The placed share of an amount, in ten-thousandths of a cent.
+pub spec fn exact_share(terms: Terms, cents: Int) -> Int { cents * (terms.share else 10_000) }
+
+pub spec fn at_share(terms: Terms, cents: Int) -> Int {
+  claim is_rounded(result, exact_share(terms, cents), 10_000)
+
+  (exact_share(terms, cents) + 5_000).floor_div(10_000)
 }
 
 // Returns none if there's no limit, or if it's more than any year can lose.

@@ -99,6 +99,36 @@ pub spec fn subtotals_fit(region: Region) -> Bool {
     and region.events.sum(event => event.shocks.size) + region.outside.size <= Int.max_value()
 }
 
+// A cut, by a share or a limit, changes nothing in an event but how much of `full`'s due is paid.
+spec fn is_cut_event(event: Event, full: Event) -> Bool {
+  event.window == full.window
+    and event.shocks == full.shocks
+    and event.amounts.loss == full.amounts.loss
+    and event.amounts.recovered <= full.amounts.recovered
+    and event.amounts.recovered + event.amounts.retained == event.amounts.loss
+}
+
+pub spec fn is_cut_region(region: Region, full: Region) -> Bool {
+  region.name == full.name
+    and region.outside == full.outside
+    and region.events.size == full.events.size
+    and (every at, event in region.events { is_cut_event(event, full.events[at]) })
+    and region.amounts.loss == full.amounts.loss
+    and region.amounts.recovered == region.events.sum(event => event.amounts.recovered)
+    and region.amounts.recovered + region.amounts.retained == region.amounts.loss
+    and region.simple_recovery <= full.simple_recovery
+}
+
+pub spec fn are_cut(regions: [Region], full: [Region]) -> Bool {
+  regions.size == full.size and every at, region in regions { is_cut_region(region, full[at]) }
+}
+
+pub fn paying(recovered: Cents, loss: Cents) -> Amounts {
+  proved require recovered <= loss
+
+  Amounts { loss, recovered, retained: loss - recovered }
+}
+
 fn event_in(window: Window, timeline: Timeline, terms: Terms) -> Event {
   claim result.window == window and is_right_event(result, timeline.shocks, terms)
 
