@@ -6,6 +6,7 @@ import ./contract { Cents, Shock, Terms, is_premium, losses_fit, total_loss, wit
 import ./settlement {
   Amounts, Due, Event, Region, are_cut, have_same_losses, is_cut_region, paying, subtotals_fit,
 }
+import ./sharing
 
 // `over_limit` is what the events were due and weren't paid. `premium` is for reinstatements.
 pub data Totals { amounts: Amounts, simple_recovery: Cents, over_limit: Cents, premium: Cents }
@@ -179,7 +180,7 @@ fn apply_limit(edit regions: List<Region>, limit: Cents) {
 pub fn settle(shocks: [Shock], terms: Terms) -> Account {
   proved require losses_fit(shocks)
 
-  spec unlimited = settlement.settle(shocks, terms)
+  spec unlimited = sharing.settle(shocks, terms)
   spec amounts = result.totals.amounts
 
   // **Annual limit.** A year recovers what it would with no limit, or its limit if that's less.
@@ -204,7 +205,7 @@ pub fn settle(shocks: [Shock], terms: Terms) -> Account {
   claim never panics
   claim event_count_fits(result) and every region in result.regions { subtotals_fit(region) }
 
-  var settled = settlement.settle(shocks, terms)
+  var settled = sharing.settle(shocks, terms)
   prove every region in settled.regions { is_payable(region) }
   due = settled.amounts.recovered
   recovered = min(due, terms.annual_limit() else due)

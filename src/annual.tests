@@ -1,3 +1,4 @@
+import ./contract { BasisPoints }
 import ./samples { FewReinstatements, Hour, SmallHours, SmallLoss, at_hour }
 
 const one_ceiling = Terms { hours: 72, deductible: 10, ceiling: 50, reinstatements: 0 }
@@ -57,6 +58,30 @@ test "a limit that's over the largest amount cuts nothing" {
   expect account.totals.amounts.recovered == most and account.totals.over_limit == 0
 }
 
+test "events are paid their shares in order, from the share of the limit" {
+  shocks = shocks_in([("North", 0, 45), ("North", 200, 90), ("South", 100, 70), ("South", 300, 30)])
+  account = settle(shocks, Terms { ..one_ceiling, reinstatements: 1, premium: 8, share: 5000 })
+  expect payments(account) == [[18, 7], [25, 0]]
+  expect account.totals == Totals {
+    amounts: Amounts { loss: 235, recovered: 50, retained: 185 },
+    simple_recovery: 50,
+    over_limit: 28,
+    premium: 4,
+  }
+}
+
+test "a share of 100 gives the same figures as no share" (
+  rows: List<(Place, Hour, SmallLoss)>,
+  hours: SmallHours,
+  deductible: SmallLoss,
+  ceiling: SmallLoss,
+  reinstatements: FewReinstatements?,
+) {
+  shocks = shocks_in(rows.map(((place, hour, loss)) => ("{place.title}", Int(hour), Int(loss))))
+  terms = Terms { hours, deductible, ceiling, reinstatements, premium: ceiling / 2 }
+  expect settle(shocks, Terms { ..terms, share: 10_000 }) == settle(shocks, terms)
+}
+
 // These are in the order in which they're paid, which isn't that of their bytes.
 table Place | title: Str {
   alps      | "alps"
@@ -85,13 +110,14 @@ test "the limit cuts what a plain model cuts, and changes nothing else" (
   ceiling: SmallLoss,
   allows_short: Bool,
   reinstatements: FewReinstatements,
+  share: BasisPoints?,
 ) {
   shocks = shocks_in(rows.map(((place, hour, loss)) => ("{place.title}", Int(hour), Int(loss))))
-  terms = Terms { hours, deductible, ceiling, allows_short }
+  terms = Terms { hours, deductible, ceiling, allows_short, share }
   account = settle(shocks, Terms { ..terms, reinstatements })
-  limit = (reinstatements + 1) * ceiling
+  limit = ((reinstatements + 1) * ceiling * (share else 10_000) + 5000) / 10_000
 
-  var regions = settlement.settle(shocks, terms).regions
+  var regions = sharing.settle(shocks, terms).regions
   dues = regions.flat_map(region => region.events.map(event => {
     (event.window.start, rank(region), Int(event.amounts.recovered))
   }))

@@ -68,6 +68,13 @@ pub fn Terms.share_of(self, cents: Cents) -> Cents {
   cents.mul_div(@basis_points(), whole_share, :half_up) else panic("a share is at most the whole")
 }
 
+// Returns the share of `count` times an amount, rounded once, or none if that's too large.
+fn Terms.share_of_times(self, count: Int, cents: Cents) -> Cents? {
+  proved require 0 <= count <= 1001
+
+  cents.mul_div(count * @basis_points(), whole_share, :half_up)
+}
+
 // The placed share of an amount, in ten-thousandths of a cent.
 pub spec fn exact_share(terms: Terms, cents: Int) -> Int { cents * (terms.share else 10_000) }
 
@@ -78,11 +85,12 @@ pub spec fn at_share(terms: Terms, cents: Int) -> Int {
 }
 
 // Returns none if there's no limit, or if it's more than any year can lose.
-pub fn Terms.annual_limit(self) -> Cents? { @ceiling.checked_mul((try @reinstatements) + 1) }
+pub fn Terms.annual_limit(self) -> Cents? { @share_of_times((try @reinstatements) + 1, @ceiling) }
 
 // What a year recovers, if its events are due this much in all.
 pub spec fn within_limit(terms: Terms, due: Int) -> Int {
-  if terms.reinstatements is some(count) { min(due, (count + 1) * terms.ceiling) } else { due }
+  count = terms.reinstatements else return due
+  min(due, at_share(terms, (count + 1) * terms.ceiling))
 }
 
 // Returns the reinstatement premium for a year with this recovery.
@@ -90,18 +98,21 @@ pub fn Terms.premium_on(self, recovered: Cents) -> Cents {
   // **Premium.** It's in proportion to the cover that's reinstated, and is rounded once.
   claim is_premium(result, self, recovered)
 
-  // Reinstating never costs more than was recovered, or than the price of all the reinstatements.
-  claim result <= recovered and result <= (@reinstatements else 0) * @premium
+  // Reinstating never costs more than was recovered, or than all the reinstatements at the share.
+  claim result <= recovered and result <= at_share(self, (@reinstatements else 0) * @premium)
 
   if @ceiling == 0 { return 0 }
-  reinstated = min(recovered, @ceiling.checked_mul(@reinstatements else 0) else recovered)
-  reinstated.mul_div(@premium, @ceiling, :half_up) else panic("the premium is at most the ceiling")
+
+  // The share of the reinstated ceilings needn't be whole cents, so its price is capped instead.
+  price =
+    recovered.mul_div(@premium, @ceiling, :half_up) else panic("the premium is at most the ceiling")
+  min(price, @share_of_times(@reinstatements else 0, @premium) else price)
 }
 
 pub spec fn is_premium(cents: Int, terms: Terms, recovered: Int) -> Bool {
   if terms.ceiling == 0 { return cents == 0 }
-  reinstated = min(recovered, (terms.reinstatements else 0) * terms.ceiling)
-  is_rounded(cents, reinstated * terms.premium, terms.ceiling)
+  cover = exact_share(terms, (terms.reinstatements else 0) * terms.ceiling)
+  is_rounded(cents, min(recovered * 10_000, cover) * terms.premium, terms.ceiling * 10_000)
 }
 
 // `cents` is the whole number that's nearest to this fraction, with halves up.
@@ -225,6 +236,26 @@ test "the premium is on the recovery up to the reinstated ceilings, with halves 
 
   most = Int.max_value()
   expect Terms { ..terms, ceiling: most, premium: most }.premium_on(most) == most
+}
+
+test "the annual limit is the share of all its ceilings, rounded once with halves up" {
+  terms = Terms { hours: 72, deductible: 0, ceiling: 101, reinstatements: 2, share: 5000 }
+  expect terms.annual_limit() == 152
+  expect Terms { ..terms, share: 1 }.annual_limit() == 0
+
+  // The whole layer's limit is over the largest amount, but a small share of it isn't.
+  largest = Terms { ..terms, ceiling: Int.max_value(), reinstatements: 1000 }
+  expect largest.annual_limit() is none
+  expect Terms { ..largest, share: 1 }.annual_limit() == 923_259_540_889_163_058
+}
+
+// A quarter of the ceiling is 2.5, and rounding that first would make the first premium 3, or the
+// second 2.
+test "the premium counts the recovery up to the exact share of the reinstated ceilings" {
+  terms = Terms { hours: 72, deductible: 0, ceiling: 10, reinstatements: 1, share: 2500 }
+  expect Terms { ..terms, premium: 9 }.premium_on(5) == 2
+  expect Terms { ..terms, premium: 10 }.premium_on(5) == 3
+  expect Terms { ..terms, premium: 5 }.premium_on(2) == 1
 }
 
 test "a window includes its start and not its end" {
