@@ -6,7 +6,8 @@ import ./contract { Cents, Shock, Terms }
 import ./settlement { Event, Region }
 import ./simulation { Simulation, Statistic }
 
-// The optional members, here and below, are left out unless there's an annual limit.
+// The share is left out unless one was given. The other optional members, here and below, are left
+// out unless there's an annual limit.
 data TermsJson is Json {
   hours: Int,
   deductible_cents: Cents,
@@ -14,6 +15,7 @@ data TermsJson is Json {
   allow_short: Bool,
   reinstatements: Int?,
   premium_cents: Cents?,
+  share_basis_points: Int?,
 }
 
 data ShockJson is Json { line: Size, time: Moment, loss_cents: Cents }
@@ -80,6 +82,7 @@ fn terms_json(terms: Terms) -> TermsJson {
     allow_short: terms.allows_short,
     reinstatements: terms.reinstatements,
     premium_cents: if_limited(terms.premium, terms),
+    share_basis_points: terms.share,
   }
 }
 

@@ -1,5 +1,5 @@
 // quakes [FILE] --hours N --deductible AMOUNT --ceiling AMOUNT [--allow-short] [--json]
-//   [--reinstatements R [--premium AMOUNT]] [--years N]
+//   [--reinstatements R [--premium AMOUNT]] [--share PERCENT] [--years N]
 //
 // Reads shocks from the named file, or from standard input, and reports the contract events that
 // recover the most.
@@ -10,7 +10,7 @@ import io
 import system
 import ./annual
 import ./catalog
-import ./contract { Cents, Hours, Reinstatements, Terms, Year }
+import ./contract { BasisPoints, Cents, Hours, Reinstatements, Terms, Year }
 import ./json_report
 import ./money { Money }
 import ./simulation
@@ -38,6 +38,21 @@ type Amount = Number
 
 fn cents(amount: Amount) -> Cents { money.parse(amount.written) else panic("it was checked") }
 
+data Percent { basis_points: BasisPoints }
+
+Percent is Shown {
+  fn text(self) -> Text { money.format(@basis_points) }
+}
+
+Percent is FromText {
+  misfit = "has to be a number from 0.01 to 100, with at most 2 decimal places and no percent sign"
+
+  // A percent has as many basis points as the same amount has cents.
+  fn read(text: Str) -> Percent? {
+    Percent { basis_points: try BasisPoints.of(try money.parse(text)) }
+  }
+}
+
 // Groups shocks into the contract events that recover the most. FILE, or else standard input, is
 // CSV with the columns time, region and loss.
 data Options {
@@ -48,6 +63,7 @@ data Options {
   allow_short: Bool,  // let a window close early, so that another can open
   reinstatements: Reinstatements?,  // limit a year's recovery to R + 1 times the ceiling
   premium: Amount?,  // the price of reinstating one whole ceiling, which is 0 by default
+  share: Percent?,  // how much of the layer is placed, from 0.01 to 100
   years: Year?,  // how many years were simulated, each named in the column year
   json: Bool,  // print JSON, which also lists each event's shocks
 }
@@ -60,6 +76,7 @@ Options is cli.Cli {
   ceiling as "--ceiling AMOUNT"
   reinstatements as "--reinstatements R"
   premium as "--premium AMOUNT"
+  share as "--share PERCENT"
 }
 
 fn Options.terms(self) -> Terms {
@@ -70,6 +87,7 @@ fn Options.terms(self) -> Terms {
     allows_short: @allow_short,
     reinstatements: @reinstatements,
     premium: @premium.map(cents) else 0,
+    share: @share?.basis_points,
   }
 }
 
