@@ -856,6 +856,7 @@ data Case {
   allows_short: Bool,
   reinstatements: FewReinstatements?,
   premium: SmallLoss,
+  share: BasisPoints?,
 }
 
 fn Case.terms(self) -> Terms {
@@ -864,6 +865,7 @@ fn Case.terms(self) -> Terms {
     deductible: @deductible * @unit.cents,
     ceiling: @ceiling * @unit.cents,
     allows_short: @allows_short,
+    share: @share,
   }
 
   count = @reinstatements else return terms
@@ -905,6 +907,7 @@ fn Case.report_on(self, lines: [Text], as_json: Bool, year_count: Year? = none) 
     options.add(" --reinstatements {count} --premium {amount(terms.premium)}")
   }
 
+  if @share is some(share) { options.add(" --share {amount(share)}") }
   if year_count is some(count) { options.add(" --years {count}") }
   if as_json { options.add(" --json") }
 

@@ -2,7 +2,7 @@
 import json
 import time
 import ./annual { Account, Totals }
-import ./contract { Reinstatements, Shock, Terms, Window }
+import ./contract { BasisPoints, Reinstatements, Shock, Terms, Window }
 import ./settlement { Amounts, Event, Region }
 import ./simulation { ReturnPeriod, SettledYear, Simulation, Statistic }
 
@@ -91,6 +91,7 @@ fn json_terms(tree: json.Tree) -> Terms {
     ceiling: number(tree, "ceiling_cents"),
     allows_short: member(tree, "allow_short").as_bool() else panic("expected a Bool"),
     reinstatements: optional_number(tree, "reinstatements").map(count => Reinstatements(count)),
+    share: optional_number(tree, "share_basis_points").map(share => BasisPoints(share)),
   }
 
   Terms { ..terms, premium: limit_figure(tree, "premium_cents", terms) }
@@ -189,6 +190,11 @@ fn figures(cells: [Text]) -> Figures {
 }
 
 fn text_terms(row: Str) -> Terms {
+  if row.cut_text(", share ") is (whole_layer, some(share)) {
+    percent = share.strip_suffix("%") else panic("expected a percent")
+    return Terms { ..text_terms(whole_layer), share: BasisPoints(cents(percent)) }
+  }
+
   words = words_after("Terms: windows of", row.replace(",", ""))
   end = words.size - if row.contains("reinstatement") { 4 } else { 0 }
   [hours, _, "deductible", deductible, "ceiling", ceiling] =
