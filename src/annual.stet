@@ -4,7 +4,8 @@ part proofs/annual
 import ./catalog { caseless_key }
 import ./contract { Cents, Shock, Terms, is_premium, losses_fit, total_loss, within_limit }
 import ./settlement {
-  Amounts, Due, Event, Region, are_cut, have_same_losses, is_cut_region, paying, subtotals_fit,
+  Amounts, Due, Event, Region, are_cut, have_same_losses, is_cut_region, is_payable, open_in_order,
+  paying, subtotals_fit,
 }
 import ./sharing
 
@@ -206,14 +207,13 @@ pub fn settle(shocks: [Shock], terms: Terms) -> Account {
   claim event_count_fits(result) and every region in result.regions { subtotals_fit(region) }
 
   var settled = sharing.settle(shocks, terms)
-  prove every region in settled.regions { is_payable(region) }
   due = settled.amounts.recovered
   recovered = min(due, terms.annual_limit() else due)
 
   // The simple windows are never due more than the chosen ones, so they're only cut if those are.
   if recovered < due { apply_limit(edit settled.regions, recovered) }
 
-  proof counts_fit(settled.regions, unlimited.regions)
+  proof settlement.counts_fit(settled.regions, unlimited.regions)
   totals = Totals {
     amounts: paying(recovered, settled.amounts.loss),
     simple_recovery: min(settled.simple_recovery, recovered),
@@ -229,5 +229,11 @@ pub proof fn only_losses_count(a: List<Shock>, b: List<Shock>, terms: Terms) {
   require losses_fit(a), losses_fit(b), have_same_losses(a, b)
   claim settle(a, terms).totals == settle(b, terms).totals
 
-  settlement.rows_with_no_loss_are_ignored(a, b, terms)
+  sharing.only_losses_count(a, b, terms)
+}
+
+// **All of it.** A share of 100 gives the same figures as no share.
+pub proof fn whole_share_changes_nothing(shocks: List<Shock>, terms: Terms) {
+  require losses_fit(shocks), terms.share == 10_000
+  claim settle(shocks, terms) == settle(shocks, Terms { ..terms, share: none })
 }

@@ -60,6 +60,8 @@ pub fn Terms.whole_layer(self) -> Terms { Terms { ..self, share: none } }
 
 fn Terms.basis_points(self) -> BasisPoints { @share else whole_share }
 
+pub fn Terms.is_fully_placed(self) -> Bool { @basis_points() == whole_share }
+
 // Returns the placed share of an amount, to the nearest cent with halves up.
 pub fn Terms.share_of(self, cents: Cents) -> Cents {
   claim result == at_share(self, cents)
@@ -106,6 +108,7 @@ pub fn Terms.premium_on(self, recovered: Cents) -> Cents {
   // The share of the reinstated ceilings needn't be whole cents, so its price is capped instead.
   price =
     recovered.mul_div(@premium, @ceiling, :half_up) else panic("the premium is at most the ceiling")
+  proof capping_the_price(price, self, recovered)
   min(price, @share_of_times(@reinstatements else 0, @premium) else price)
 }
 
@@ -113,6 +116,35 @@ pub spec fn is_premium(cents: Int, terms: Terms, recovered: Int) -> Bool {
   if terms.ceiling == 0 { return cents == 0 }
   cover = exact_share(terms, (terms.reinstatements else 0) * terms.ceiling)
   is_rounded(cents, min(recovered * 10_000, cover) * terms.premium, terms.ceiling * 10_000)
+}
+
+// Rounding keeps order, so the lesser of two rounded prices is the lesser price, rounded.
+proof fn capping_the_price(price: Int, terms: Terms, recovered: Int) {
+  require terms.ceiling > 0, is_rounded(price, recovered * terms.premium, terms.ceiling)
+
+  spec cap = at_share(terms, (terms.reinstatements else 0) * terms.premium)
+  claim is_premium(min(price, cap), terms, recovered)
+
+  cover = exact_share(terms, (terms.reinstatements else 0) * terms.ceiling)
+  full_price = exact_share(terms, (terms.reinstatements else 0) * terms.premium)
+  denominator = terms.ceiling * 10_000
+  prove cover * terms.premium == full_price * terms.ceiling
+  prove is_rounded(cap, full_price * terms.ceiling, denominator)
+  prove is_rounded(price, recovered * 10_000 * terms.premium, denominator)
+  prove min(recovered * 10_000, cover) * terms.premium
+    == min(recovered * 10_000 * terms.premium, cover * terms.premium)
+  rounding_keeps_order(
+    price,
+    recovered * 10_000 * terms.premium,
+    cap,
+    cover * terms.premium,
+    denominator,
+  )
+}
+
+proof fn rounding_keeps_order(a: Int, exact_a: Int, b: Int, exact_b: Int, denominator: Int) {
+  require is_rounded(a, exact_a, denominator), is_rounded(b, exact_b, denominator)
+  claim is_rounded(min(a, b), min(exact_a, exact_b), denominator)
 }
 
 // `cents` is the whole number that's nearest to this fraction, with halves up.

@@ -87,7 +87,7 @@ spec fn is_settled(region: Region, shocks: [Shock], terms: Terms) -> Bool {
     }
 }
 
-spec fn have_distinct_names(regions: [Region]) -> Bool {
+pub spec fn have_distinct_names(regions: [Region]) -> Bool {
   every j in 0..regions.size {
     every i in 0..j { regions[i].name != regions[j].name }
   }
@@ -300,7 +300,7 @@ spec fn is_quiet(region: Region) -> Bool {
 
 // Each region has the same outcome among `others`, or else is missing there and has no windows and
 // no amounts.
-spec fn are_matched(regions: [Region], others: [Region]) -> Bool {
+pub spec fn are_matched(regions: [Region], others: [Region]) -> Bool {
   every region in regions {
     (is_quiet(region) or any other in others { other.name == region.name })
       and every other in others {

@@ -7,36 +7,6 @@ spec fn due_to(region: Int, turns: [Turn]) -> Int {
   turns.sum(turn => if turn.region == region { turn.due.cents } else { 0 })
 }
 
-// What the limit needs to know of a region that hasn't been cut yet.
-spec fn is_payable(region: Region) -> Bool {
-  (every event in region.events {
-    event.amounts.recovered > 0
-      and event.amounts.recovered + event.amounts.retained == event.amounts.loss
-  })
-    and open_in_order(region.events)
-    and region.amounts.recovered == region.events.sum(event => event.amounts.recovered)
-    and region.amounts.recovered + region.amounts.retained == region.amounts.loss
-    and region.simple_recovery == total_due(region.simple_dues)
-}
-
-// Each event was due at least a cent, so there are no more events than cents.
-proof fn counts_fit(regions: [Region], full: [Region]) {
-  require are_cut(regions, full),
-    every region in full { is_payable(region) and subtotals_fit(region) }
-  claim regions.sum(region => region.events.size) <= full.sum(region => region.amounts.recovered)
-  claim every region in regions { subtotals_fit(region) }
-
-  prove every region in full { region.events.size <= region.amounts.recovered }
-}
-
-spec fn open_in_order(events: [Event]) -> Bool {
-  every j in 0..events.size {
-    every i in 0..j {
-      events[i].window.start.micros() < events[j].window.start.micros()
-    }
-  }
-}
-
 // Here and below, a moment is in microseconds, so that every moment has a next.
 spec fn due_before(moment: Int, dues: [Due]) -> Int {
   dues.sum(due => if due.window.start.micros() < moment { due.cents } else { 0 })

@@ -173,7 +173,7 @@ proof fn regions_are_matched(
 }
 
 // Takes the last region from `first`, and its match from `second`, until none is left.
-proof fn totals_agree(first: [Region], second: [Region]) {
+pub proof fn totals_agree(first: [Region], second: [Region]) {
   require have_distinct_names(first), have_distinct_names(second)
   require are_matched(first, second), are_matched(second, first)
   claim first.sum(region => region.amounts.recovered)

@@ -71,3 +71,28 @@ proof fn region_sums_fit(regions: [Region]) {
       <= regions.sum(region => region.simple_recovery)
   }
 }
+
+// What a share or a limit needs to know of the region that it cuts.
+pub spec fn is_payable(region: Region) -> Bool {
+  (every event in region.events {
+    event.amounts.recovered + event.amounts.retained == event.amounts.loss
+  })
+    and open_in_order(region.events)
+    and region.amounts.recovered == region.events.sum(event => event.amounts.recovered)
+    and region.amounts.recovered + region.amounts.retained == region.amounts.loss
+    and region.simple_recovery == region.simple_dues.sum(due => due.cents)
+}
+
+pub spec fn open_in_order(events: [Event]) -> Bool {
+  every j in 0..events.size {
+    every i in 0..j {
+      events[i].window.start.micros() < events[j].window.start.micros()
+    }
+  }
+}
+
+pub proof fn counts_fit(regions: [Region], full: [Region]) {
+  require are_cut(regions, full), every region in full { subtotals_fit(region) }
+  claim regions.sum(region => region.events.size) == full.sum(region => region.events.size)
+  claim every region in regions { subtotals_fit(region) }
+}
