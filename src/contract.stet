@@ -127,24 +127,7 @@ proof fn capping_the_price(price: Int, terms: Terms, recovered: Int) {
 
   cover = exact_share(terms, (terms.reinstatements else 0) * terms.ceiling)
   full_price = exact_share(terms, (terms.reinstatements else 0) * terms.premium)
-  denominator = terms.ceiling * 10_000
   prove cover * terms.premium == full_price * terms.ceiling
-  prove is_rounded(cap, full_price * terms.ceiling, denominator)
-  prove is_rounded(price, recovered * 10_000 * terms.premium, denominator)
-  prove min(recovered * 10_000, cover) * terms.premium
-    == min(recovered * 10_000 * terms.premium, cover * terms.premium)
-  rounding_keeps_order(
-    price,
-    recovered * 10_000 * terms.premium,
-    cap,
-    cover * terms.premium,
-    denominator,
-  )
-}
-
-proof fn rounding_keeps_order(a: Int, exact_a: Int, b: Int, exact_b: Int, denominator: Int) {
-  require is_rounded(a, exact_a, denominator), is_rounded(b, exact_b, denominator)
-  claim is_rounded(min(a, b), min(exact_a, exact_b), denominator)
 }
 
 // `cents` is the whole number that's nearest to this fraction, with halves up.

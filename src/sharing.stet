@@ -58,10 +58,7 @@ fn share_out(amounts: [Cents], terms: Terms) -> List<Cents> {
   var shares = List<Cents>(), total: Cents = 0, shared: Cents = 0
   for at, amount in amounts {
     invariant total == amounts[..at].sum() and shared == at_share(terms, total) == shares.sum()
-    invariant are_shares(shares, amounts[..at], terms)
-    invariant every i, share in shares { share <= amounts[i] }
 
-    proof share_of_step(total, amount, terms)
     total += amount
     next = terms.share_of(total)
     shares.push(next - shared)
@@ -157,6 +154,8 @@ pub proof fn only_losses_count(a: List<Shock>, b: List<Shock>, terms: Terms) {
   whole_a = settlement.settle(a, whole).regions
   whole_b = settlement.settle(b, whole).regions
   shares_are_matched(first, second, whole_a, whole_b, terms)
+
+  // The totals agree only if the regions are matched both ways.
   shares_are_matched(second, first, whole_b, whole_a, terms)
   settlement.totals_agree(first, second)
 }

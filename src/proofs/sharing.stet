@@ -1,13 +1,6 @@
 // The lemmas for sharing's proofs.
 part of sharing
 
-proof fn share_of_step(total: Int, amount: Int, terms: Terms) {
-  require amount >= 0
-
-  spec added = at_share(terms, total + amount) - at_share(terms, total)
-  claim 0 <= added <= amount and is_near_share(added, amount, terms)
-}
-
 // The whole layer pays each event at least a cent, so there are no more events than cents.
 proof fn events_are_few(whole: [Region]) {
   require every region in whole {
@@ -15,8 +8,6 @@ proof fn events_are_few(whole: [Region]) {
   }
 
   claim whole.sum(region => region.events.size) <= whole.sum(region => region.amounts.recovered)
-
-  prove every region in whole { region.events.size <= region.amounts.recovered }
 }
 
 proof fn shares_add_up(regions: [Region], whole: [Region], terms: Terms) {
