@@ -53,6 +53,7 @@ The input is CSV in UTF-8, from a file or from standard input, with a row for ea
 | `--allow-short` | Lets a window close early, so that another can open. Use it only if your contract does: every large shock can then be an event of its own |
 | `--reinstatements R` | Limits a year's recovery, over all its regions, to R + 1 times the ceiling. R is 0 to 1,000 |
 | `--premium AMOUNT` | The price of reinstating one whole ceiling, which is 0 by default. It needs `--reinstatements`, and can't exceed the ceiling |
+| `--share PERCENT` | How much of the layer is placed, from 0.01 to 100, with at most two decimal places and no percent sign. Without it, all of it is |
 | `--years N` | How many years were simulated, from 1 to 10,000,000. Without it, the whole input is one year |
 | `--json` | Prints JSON, with amounts in cents and a list of each event's shocks |
 
@@ -70,6 +71,13 @@ The exit code is 0 for a report, 1 for a mistake in the input, 2 for a wrong opt
 The windows of starting at the first shock are paid in the same way, from an equal limit of their own. One region may then do worse than that figure, but a year never does.
 
 A year's reinstatement premium is `--premium` times its recovery, counted up to R ceilings, divided by the ceiling. It's rounded to the nearest cent, with halves up, and changes neither recovered nor retained.
+
+## A partly placed layer
+With `--share 62.5`, the reinsurer takes 62.5% of the layer, and the insurer keeps the rest. The deductible, the ceiling and `--premium` are still given for the whole layer, and the windows are placed just as they are for it. Each event is due that share of what the whole layer would pay, and is still an event if that comes to nothing. Every figure shows what's really paid, including that for starting at the first shock, and the years' mean and tail. The line of terms ends in `, share 62.50%`, and the JSON's terms in `"share_basis_points":6250`.
+
+**It's each region's running total that's rounded,** to the nearest cent with halves up, and an event is due what it adds to that. So an event is always less than a cent from its exact share, but two like events may be a cent apart: at 50%, two that the whole layer pays 10.01 each are due 5.01 and 5.00. Rounding each by itself could make other windows recover more than the chosen ones.
+
+With `--reinstatements`, the annual limit is that share of R + 1 ceilings, to the nearest cent with halves up, and what's unpaid is what the events were due at the share and weren't paid. The premium counts the year's recovery up to the exact share of R ceilings, and still divides by the whole ceiling.
 
 ## Simulated years
 With `--years`, each year is settled as if its rows were the whole input. But regions' names are matched across the whole file, and the limit on the total loss covers all of it. The text report lists the years that have rows, in place of the regions, and then the mean and the tail. The JSON also has each year's regions, events and shocks.
@@ -96,7 +104,7 @@ Both cover all N years, and a year with no rows counts as zeros. Each mean is ro
 ## What's proved
 These hold for any shocks that the reader accepts and any terms, with or without `--allow-short`. They start from the shocks as they were read, and stop at the figures that are handed to a report.
 
-In each year, before any annual limit:
+In each year, for the whole layer and before any annual limit:
 - Windows in one region never overlap, have a length that the terms allow, and don't open before its first loss above 0.
 - Each shock, even one with no loss, is listed exactly once: in the event of its own region whose window covers it, or as left outside if none does.
 - Each event recovers its shocks' loss above the deductible, up to the ceiling. That's always something, and never more than was lost.
@@ -107,7 +115,15 @@ In each year, before any annual limit:
 - Adding or removing shocks with no loss changes no region's windows or totals, and none of the overall totals, including the figures for starting at the first shock. A region that comes or goes with them has no events and no amounts.
 - Recovered and retained cents add up to the loss, for each event, for each region and in total.
 
-With an annual limit:
+With a share, before any annual limit:
+- The share changes no window, no loss and no listing of a shock.
+- Each event is due less than a cent from its exact share, and never more than the whole layer would pay. A region's running total is its exact share to the nearest cent, with halves up. The windows of starting at the first shock are rounded in the same way.
+- Rounded like that, no other windows that the terms allow recover more in a region. Starting at the first shock never recovers more, in a region or in total.
+- Recovered and retained cents still add up to the loss, for each event, for each region and in total.
+- Neither the order of the shocks nor those with no loss change a region's windows or totals, or the year's totals.
+- A share of 100 gives the same figures as no share, with or without an annual limit.
+
+With an annual limit, at any share:
 - A year recovers exactly what it would with no limit, or its limit if that's less, and the difference is what's shown as unpaid. The year's figure for starting at the first shock is limited in the same way, and is never more than the year recovers.
 - The limit changes no window, no loss and no listing of a shock, and no event is paid more than it would be without it. If nothing goes unpaid, as with no limit, every region is just as above.
 - If an event is paid anything, every event that opens earlier is paid in full, and so is each that opens with it under an earlier name. Putting names in lower case for that is only tested.
@@ -120,7 +136,7 @@ With simulated years:
 - The closing totals are the sums of the years', and recovered and retained cents add up to the loss, there and in the mean.
 - The mean loss, recovery and premium are the totals over N, to the nearest cent with halves up. Each "1 in T" that's given is the k-th largest in its column, counting the years with no rows as zeros.
 
-It's also proved that reading any bytes as CSV, placing the windows, paying them, working out the years' figures and composing either report all finish, and never overflow or panic. That doesn't limit their time, or rule out running out of memory.
+It's also proved that reading any bytes as CSV, placing the windows, sharing and paying them, working out the years' figures and composing either report all finish, and never overflow or panic. That doesn't limit their time, or rule out running out of memory.
 
 ## What's only tested
 - That the CSV and the options are read rightly, that valid ones are accepted and bad ones refused, and that a region's spellings are matched or refused. To the proofs, two names that aren't matched are simply two regions.
@@ -132,7 +148,7 @@ It's also proved that reading any bytes as CSV, placing the windows, paying them
 - That another year's spelling of a region changes none of a year's windows or amounts, and which "1 in T" rows are given.
 - The order in which regions and shocks are listed.
 - Reading files, writing the output, and each exit code.
-- A million shocks through the built program, as one year and as 100,000.
+- A million shocks through the built program, as one year and as 100,000, and the latter at a share too.
 
 ## Speed
 A million shocks take 1 to 3 seconds and 300 to 750 MB, as one year or as 100,000. If each has a region or a year of its own, they take up to 5 seconds and 1.5 GB. The slow case is a long, unbroken run of paying events that ends in a far denser burst, where time and memory both grow as the events times the shocks in the burst. Before a burst of 100,000 shocks, 30 back-to-back events at the ceiling took under a second, and 1,217 of them (ten years of 72 hours) took about 35 seconds and 1.4 GB.
