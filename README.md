@@ -144,7 +144,7 @@ It's also proved that reading any bytes as CSV, placing the windows, sharing and
 - That the reports show the proved figures. Both are read back on generated inputs: the JSON has to equal the calculation, and the text has to add up and agree with the JSON.
 - That times written in other zones give the same report, and that a file's shuffled rows give the same events, even if another spelling of a region then comes first.
 - That a row with no loss is checked like any other, and can give its region its spelling. The proof about such rows takes the regions' names as they were read.
-- Under an annual limit, each region's part of the figure for starting at the first shock, and that neither row order nor rows with no loss change what each event is paid.
+- Under an annual limit, each region's part of the figure for starting at the first shock. Under a limit or a share, that neither row order nor rows with no loss change what each event is paid.
 - That another year's spelling of a region changes none of a year's windows or amounts, and which "1 in T" rows are given.
 - The order in which regions and shocks are listed.
 - Reading files, writing the output, and each exit code.
