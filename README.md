@@ -102,48 +102,49 @@ Both cover all N years, and a year with no rows counts as zeros. Each mean is ro
 "1 in T" is the k-th largest of the N years, where k is N / T rounded down. It's given for each T of 10, 25, 50, 100, 200, 250, 500 and 1,000 that's at most N. **Each column is ranked by itself, so these rows needn't add up:** above, the largest recovery is year 3's, and the most retained is year 9's.
 
 ## What's proved
-These hold for any shocks that the reader accepts and any terms, with or without `--allow-short`. They start from the shocks as they were read, and stop at the figures that are handed to a report.
+These hold for any shocks that the reader accepts and any terms, with or without `--allow-short`. They cover the calculation, and not reading the input or printing the report. **Deciding which rows are in one region is only tested,** and so is putting names in lower case to order them. If two spellings aren't matched, the proofs take them as two regions, each with its own deductible and ceiling. REVIEWS.md lists names that are wrongly split or ordered today.
+
+With any share or annual limit:
+- Recovered and retained cents add up to the loss, for each event, region and year, and in total.
+- A year never recovers less than it would by starting at the first shock.
+- Reordering the shocks, or adding or removing those with no loss, changes no region's windows and none of a year's totals. With no annual limit, it changes no region's totals either.
 
 In each year, for the whole layer and before any annual limit:
 - Windows in one region never overlap, have a length that the terms allow, and don't open before its first loss above 0.
 - Each shock, even one with no loss, is listed exactly once: in the event of its own region whose window covers it, or as left outside if none does.
 - Each event recovers its shocks' loss above the deductible, up to the ceiling. That's always something, and never more than was lost.
 - No other windows that the terms allow recover more.
-- The figure for starting at the first shock is exactly what those windows recover, and the chosen ones never recover less, in each region and in total.
-- When several placements recover the most, and all their windows pay, the first window in which they differ decides. The earlier one wins if it opens at a shock with a loss, and otherwise the later does. If they open together, the one that closes later wins. A short window closes exactly where the next one opens.
-- The same shocks in another order give each region the same windows and totals.
-- Adding or removing shocks with no loss changes no region's windows or totals, and none of the overall totals, including the figures for starting at the first shock. A region that comes or goes with them has no events and no amounts.
-- Recovered and retained cents add up to the loss, for each event, for each region and in total.
+- The figure for starting at the first shock is exactly what those windows recover, and no region recovers less than its own figure.
+- If two sets of paying windows both recover the most, the first place where they differ breaks the tie. The window that opens earlier wins if it opens at a shock with a loss, and otherwise the later one wins. If they open together, the longer one wins.
+- A short window closes exactly where the next one opens.
 
 With a share, before any annual limit:
 - The share changes no window, no loss and no listing of a shock.
-- Each event is due less than a cent from its exact share, and never more than the whole layer would pay. A region's running total is its exact share to the nearest cent, with halves up. The windows of starting at the first shock are rounded in the same way.
-- Rounded like that, no other windows that the terms allow recover more in a region. Starting at the first shock never recovers more, in a region or in total.
-- Recovered and retained cents still add up to the loss, for each event, for each region and in total.
-- Neither the order of the shocks nor those with no loss change a region's windows or totals, or the year's totals.
+- Each event is due less than a cent from its exact share, and never more than the whole layer would pay. A region's running total is the exact share of the whole layer's, to the nearest cent with halves up. The windows of starting at the first shock are rounded in the same way.
+- No other windows that the terms allow would recover more in a region, if they were rounded in that way too. That includes starting at the first shock.
 - A share of 100 gives the same figures as no share, with or without an annual limit.
 
 With an annual limit, at any share:
-- A year recovers exactly what it would with no limit, or its limit if that's less, and the difference is what's shown as unpaid. The year's figure for starting at the first shock is limited in the same way, and is never more than the year recovers.
-- The limit changes no window, no loss and no listing of a shock, and no event is paid more than it would be without it. If nothing goes unpaid, as with no limit, every region is just as above.
-- If an event is paid anything, every event that opens earlier is paid in full, and so is each that opens with it under an earlier name. Putting names in lower case for that is only tested.
-- Recovered and retained cents still add up to the loss, for each event, for each region and for the year. The events' payments add up to their region's, and the regions' to the year's.
-- The premium is its formula's exact value, rounded once, and is never more than the year recovers.
-- Neither the order of the shocks nor those with no loss change a year's totals.
+- A year recovers exactly what it would with no limit, or its limit if that's less, and the difference is what's shown as unpaid. The year's figure for starting at the first shock is limited in the same way.
+- The limit changes no window, no loss and no listing of a shock, and no event is paid more than it would be without it. If nothing goes unpaid, the limit changes no region's figures.
+- If an event is paid anything, every event that opens earlier is paid in full, and so is each that opens with it under an earlier name.
+- The events' payments add up to their region's, and the regions' to the year's.
+- The reinstatement premium follows the formula above, is rounded only once, and is never more than the year recovers.
 
 With simulated years:
 - Each year that has shocks is listed once, in rising order, and is settled exactly as its own shocks would be alone.
-- The closing totals are the sums of the years', and recovered and retained cents add up to the loss, there and in the mean.
-- The mean loss, recovery and premium are the totals over N, to the nearest cent with halves up. Each "1 in T" that's given is the k-th largest in its column, counting the years with no rows as zeros.
+- The report's totals are the sums of the years' figures.
+- The mean loss, recovery and premium are the totals over N, to the nearest cent with halves up. Mean recovered and mean retained add up to the mean loss.
+- Each "1 in T" that's given is the k-th largest in its column, counting the years with no rows as zeros.
 
 It's also proved that reading any bytes as CSV, placing the windows, sharing and paying them, working out the years' figures and composing either report all finish, and never overflow or panic. That doesn't limit their time, or rule out running out of memory.
 
 ## What's only tested
-- That the CSV and the options are read rightly, that valid ones are accepted and bad ones refused, and that a region's spellings are matched or refused. To the proofs, two names that aren't matched are simply two regions.
+- That the CSV and the options are read rightly, that valid ones are accepted and bad ones refused, and that a region's spellings are matched or refused.
 - That an amount over the limit of 92,233,720,368,547,758.07 is called too large, however it's written, and that no other is.
 - That the reports show the proved figures. Both are read back on generated inputs: the JSON has to equal the calculation, and the text has to add up and agree with the JSON.
 - That times written in other zones give the same report, and that a file's shuffled rows give the same events, even if another spelling of a region then comes first.
-- That a row with no loss is checked like any other, and can give its region its spelling. The proof about such rows takes the regions' names as they were read.
+- That a row with no loss is checked like any other, and can give its region its spelling.
 - Under an annual limit, each region's part of the figure for starting at the first shock. Under a limit or a share, that neither row order nor rows with no loss change what each event is paid.
 - That another year's spelling of a region changes none of a year's windows or amounts, and which "1 in T" rows are given.
 - The order in which regions and shocks are listed.
