@@ -65,7 +65,7 @@ test "no letter splits a region by its case, or by how its accents are encoded" 
 test "names with different letters or accents are different regions" {
   names = "abcçdefgğhiíîïjklmnoöōprsştuüvyzżαάи山川".char_list().map(letter => "{letter}")
   expect regions_of(names) == names
-  expect regions_of(["West Port", "Westport"]) == ["West Port", "Westport"]
+  expect regions_of(["West Port", "West-Port"]) == ["West Port", "West-Port"]
 }
 
 test "a name that only looks like an earlier one is refused" {

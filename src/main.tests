@@ -761,6 +761,23 @@ test "a mistake in the input exits with 1, and prints no report" with scenarios 
   })
 }
 
+// Runs the tool on two losses of 60, an hour apart, under these names.
+fn run_on_names(first: Str, second: Str) -> CommandResult {
+  rows = "2026-03-01T00:00:00Z,{first},60\n2026-03-01T01:00:00Z,{second},60\n"
+  run_command(small_layer, input: "time,region,loss\n{rows}")
+}
+
+const lookalike =
+  "line 3: the region differs from an earlier one only in spacing or invisible characters"
+
+test "a missing or added space doesn't make a second region" with scenarios {
+  with_tool(() => {
+    expect run_on_names("North Coast", "NorthCoast") == refusal(1, lookalike)
+    expect run_on_names("Emilia-Romagna", "Emilia - Romagna") == refusal(1, lookalike)
+    expect run_on_names("West Port", "Westport") == refusal(1, lookalike)
+  })
+}
+
 test "a row that isn't UTF-8 is refused with its line" with scenarios {
   rows = "time,region,loss\n2020-01-01T00:00:00Z,Maule,1\n2020-01-01T00:00:00Z,Biob"
   with_tool(() => {
