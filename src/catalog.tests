@@ -113,6 +113,37 @@ test "no character that can't be seen makes a region of its own" {
   }
 }
 
+table Gap | text: Str {
+  closed  | ""
+  single  | " "
+  double  | "  "
+  tab     | "\t"
+  wide    | "\u{3000}"
+}
+
+// Two spellings of one name have each of its characters, each with its own gap before it.
+data Piece { pick: Size, first_gap: Gap, second_gap: Gap, is_capital: Bool }
+
+test "however a name is spaced, it's one region if the spacing matches, and otherwise refused" (
+  pieces: List<Piece>,
+) {
+  alphabet = "aéßσi1-'東\u{308}".char_list()
+  var first = "x", second = "X"
+  for piece in pieces {
+    letter = "{alphabet[piece.pick % alphabet.size]}"
+    first.add(piece.first_gap.text + letter)
+    second.add(
+      piece.second_gap.text + if piece.is_capital { unicode.upper(letter) } else { letter }
+    )
+  }
+
+  if pieces.all(piece => piece.first_gap == piece.second_gap) {
+    expect regions_of([first, second]) == [first, first]
+  } else {
+    expect_lookalikes(first, second)
+  }
+}
+
 test "a header alone has no shocks, and a missing column is refused" {
   expect read_rows("") == []
   expect read(each("", "time,region\n", "time;region;loss\n"), usual) fails BadLine {
