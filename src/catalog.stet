@@ -45,22 +45,29 @@ pub fn caseless_key(name: Str) -> Text {
 // Names also share this key if they differ in their spacing, or in characters that aren't drawn.
 fn appearance_key(name: Str) -> Text {
   var drawn = ""
-  for c in caseless_key(name).chars {
+  for c in caseless_key(unicode.words(name).join("")).chars {
     if not unicode.is_default_ignorable(c) { drawn.push_char(c) }
   }
 
-  unicode.words(drawn).join(" ")
+  drawn
 }
 
-// Returns the first spelling of the row's region, which `spellings` keeps by its appearance. A
-// region that was split by a stray capital or space would get two deductibles and two ceilings.
-fn read_region(reader: csv.Reader, edit spellings: Map<Text, Text>) -> Text {
-  name = cell(reader, "region")
-  key = appearance_key(name)
-  if key.is_empty() { fail BadLine { line: reader.line, problem: :blank_region } }
+// Each region's first spelling, under both keys of every name that it's had. Neither key does for
+// the other, since leaving out a space can move an accent to another letter in just one case.
+data Spellings { by_case: Map<Text, Text> = Map(), by_appearance: Map<Text, Text> = Map() }
 
-  first = spellings.get_or_insert(key, name)
-  if first != name and caseless_key(first) != caseless_key(name) {
+// Returns the first spelling of the row's region. A region that was split by a stray capital or
+// space would get two deductibles and two ceilings.
+fn read_region(reader: csv.Reader, edit spellings: Spellings) -> Text {
+  name = cell(reader, "region")
+  caseless = caseless_key(name)
+  if spellings.by_case.get(caseless) is some(known) and known == name { return known }
+
+  appearance = appearance_key(name)
+  if appearance.is_empty() { fail BadLine { line: reader.line, problem: :blank_region } }
+
+  first = spellings.by_case.get_or_insert(caseless, name)
+  if spellings.by_appearance.get_or_insert(appearance, first) != first {
     fail BadLine { line: reader.line, problem: :lookalike }
   }
 
@@ -87,7 +94,7 @@ fn read_shock(
   reader: csv.Reader,
   terms: Terms,
   year_count: Year?,
-  edit spellings: Map<Text, Text>,
+  edit spellings: Spellings,
 ) -> Shock {
   line = reader.line
   moment = time.parse(cell(reader, "time")) else fail BadLine { line, problem: :bad_time }
@@ -115,7 +122,7 @@ pub fn read(input: [u8], terms: Terms, year_count: Year? = none) -> List<Shock> 
     fail BadLine { line: reader.line, problem: :missing_year }
   }
 
-  var shocks = List<Shock>(), total: Cents = 0, spellings = Map<Text, Text>()
+  var shocks = List<Shock>(), total: Cents = 0, spellings = Spellings {}
   while reader.next() {
     invariant total == total_loss(shocks)
 

@@ -144,6 +144,13 @@ test "however a name is spaced, it's one region if the spacing matches, and othe
   }
 }
 
+// Without the space, the accent goes on the alpha of ᾳ, but on the iota of its capitals, ΑΙ.
+test "a name in either case is one region, and each case has its own lookalikes" {
+  names: List<Text> = ["ᾳ \u{301}", "ΑΙ \u{301}"]
+  expect regions_of(names) == [names[0], names[0]]
+  expect regions_of(names + [each("ᾴ", "αί")]) fails BadLine { line: 4, problem: :lookalike }
+}
+
 test "a header alone has no shocks, and a missing column is refused" {
   expect read_rows("") == []
   expect read(each("", "time,region\n", "time;region;loss\n"), usual) fails BadLine {
