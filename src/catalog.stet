@@ -7,6 +7,7 @@ import ./money
 
 pub table Problem | message: Str {
   not_utf8        | "the text isn't UTF-8"
+  stray_quote     | "a quote may be stray, as a cell runs over several lines and begins with a comma or a line break"
   missing_column  | "the header needs the columns time, region and loss, with commas between them"
   missing_year    | "with --years, the header needs the column year"
   bad_year        | "the year has to be a whole number from 1 to --years, in digits"

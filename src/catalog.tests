@@ -151,6 +151,63 @@ test "a name in either case is one region, and each case has its own lookalikes"
   expect regions_of(names + [each("ᾴ", "αί")]) fails BadLine { line: 4, problem: :lookalike }
 }
 
+table Column | cell: Str {
+  source     | "survey"
+  time       | "2020-01-01T00:00:00Z"
+  region     | "A"
+  loss       | "1"
+  note       | "agreed"
+}
+
+// Each row has a ditto mark in one column, or in none.
+test "a file has a shock for every row, unless it has ditto marks and is refused" (
+  dittos: List<Column?>,
+  padding: Gap,
+  has_crlf: Bool,
+  ends_in_break: Bool,
+) {
+  var lines: List<Text> = ["source,time,region,loss,note"]
+  for ditto in dittos {
+    cells = Column.all.map(column => if ditto == column { "\"{padding.text}" } else { column.cell })
+    lines.push(cells.join(","))
+  }
+
+  if ends_in_break { lines.push("") }
+  text = lines.join(if has_crlf { "\r\n" } else { "\n" })
+  first = dittos.find_where(ditto => ditto is not none) else {
+    expect read(text, usual).size == dittos.size
+    return
+  }
+
+  line = first + 2
+  if dittos.count(ditto => ditto is not none) == 1 {
+    expect read(text, usual) fails csv.ParseError { line, kind: :unclosed_quote }
+  } else {
+    expect read(text, usual) fails BadLine { line, problem: :stray_quote }
+  }
+}
+
+test "a quote in the header can't swallow a row" {
+  text = "\ntime,region,loss,\"\n2020-01-01T00:00:00Z,A,1,\"\n2020-01-01T00:00:00Z,A,1,\n"
+  expect read(text, usual) fails BadLine { line: 2, problem: :stray_quote }
+}
+
+// Reads a row with this note, which follows a name that takes up two lines.
+fn read_note(note: Str) -> List<Shock> {
+  read("time,region,loss,note\n2020-01-01T00:00:00Z,\"A\nB\",1,\"{note}\"\n", usual)
+}
+
+test "a cell is refused only if it has a line break, and begins with one or with a comma" {
+  spaces = each("", " ", " \t\u{a0}")
+  for note in ["\n", "\r\n", "\r", "\na", ",\n", ",a\r\nb", ",a\rb"] {
+    expect read_note(spaces + note) fails BadLine { line: 2, problem: :stray_quote }
+  }
+
+  for note in ["", ",", ", a", "a\n", "a,\n,b", ";\n", "\"\"\n", "é\r\n"] {
+    expect read_note(spaces + note).size == 1
+  }
+}
+
 test "a header alone has no shocks, and a missing column is refused" {
   expect read_rows("") == []
   expect read(each("", "time,region\n", "time;region;loss\n"), usual) fails BadLine {
