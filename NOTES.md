@@ -21,6 +21,7 @@ Without `--years`, the whole input is one year. With it, a region's rules hold i
 13. One year's rows never change another year's windows or amounts.
 14. A share changes no window, no loss and no listing of a shock.
 15. A share of 100 gives the same figures as no share.
+16. A file with lone quotes as ditto marks in one column is refused, and never settled with rows missing.
 
 ## Other rules
 - Windows run for the full hours, unless `--allow-short` is given.
@@ -41,6 +42,7 @@ Without `--years`, the whole input is one year. With it, a region's rules hold i
 - Accents count in a region's name, even where capitals usually drop them, so "Πάτρα" and "ΠΑΤΡΑ" are two regions. But i, I and the Turkish İ and ı are all one letter.
 - A region's name is blank, and refused, if it has only spaces and invisible characters.
 - One bad row refuses the whole input, with its line number. A header with no rows gives a report of zeros, but an empty input is refused.
+- The rule on stray quotes covers the header too. A line break there is an LF or a CR, and a space is any other white space, such as a tab. If the row is also wrong in another way, the stray quote is the reason that's given.
 - A header that names a column twice is refused, even if that column would be ignored.
 - A fraction of a cent is refused, and never rounded.
 - An option that's given twice takes its last value.

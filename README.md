@@ -44,6 +44,8 @@ The input is CSV in UTF-8, from a file or from standard input, with a row for ea
 | `loss` | An amount of 0 or more, in whole cents and with no commas, such as `1250000.50` or `2.5e6` |
 | `year` | Only with `--years N`: a whole number from 1 to N, in digits. It's just a label, and times aren't checked against it |
 
+**A lone `"` isn't a ditto mark.** In CSV it opens a cell that runs to the next quote, and would swallow rows. So a cell in any column is refused if it holds a line break and begins, after any spaces, with a comma or a line break. The message gives the line on which its row begins. Other cells may run over several lines, so other pairs of stray quotes still make one cell of what's between them, with no warning: a note of `"big` and a later one of `6"` lose a row.
+
 ## Options
 | Option | Meaning |
 |-|-|

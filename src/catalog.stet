@@ -33,6 +33,30 @@ fn decode(input: [u8]) -> Str {
   fail BadLine { line: input[..bad_at].count(byte => byte == '\n') + 1, problem: :not_utf8 }
 }
 
+fn has_line_break(text: Str) -> Bool { text.has('\n') or text.has('\r') }
+
+// CSV makes one cell of all that's between two ditto marks, which loses a row. That cell begins
+// with what followed the first mark: the comma before the next column, or the end of the line.
+fn refuse_stray_quotes(cells: [Text], line: Size) {
+  for text in cells {
+    (spaces, rest) = unicode.split_prefix_where(text, c => c.is_space())
+    if has_line_break(spaces) or (rest.starts_with(",") and has_line_break(rest)) {
+      fail BadLine { line, problem: :stray_quote }
+    }
+  }
+}
+
+fn next_row(edit reader: csv.Reader) -> Bool {
+  has_row = reader.next() catch e {
+    // Stray quotes can also break a row, as two in different columns do, and are the better reason.
+    refuse_stray_quotes(reader.row, reader.line)
+    fail e
+  }
+
+  if has_row { refuse_stray_quotes(reader.row, reader.line) }
+  has_row
+}
+
 fn cell(reader: csv.Reader, column: Str) -> Str {
   unicode.trim(reader.get(column) else panic("the header was checked"))
 }
@@ -114,6 +138,7 @@ pub fn read(input: [u8], terms: Terms, year_count: Year? = none) -> List<Shock> 
   claim never panics
 
   var reader = csv.named_reader(decode(input), ',')
+  refuse_stray_quotes(reader.names, reader.line)
   reader.rename_columns(name => name.trim().lower_ascii())
   if not ["time", "region", "loss"].all(column => reader.names.has(column)) {
     fail BadLine { line: reader.line, problem: :missing_column }
@@ -124,7 +149,7 @@ pub fn read(input: [u8], terms: Terms, year_count: Year? = none) -> List<Shock> 
   }
 
   var shocks = List<Shock>(), total: Cents = 0, spellings = Spellings {}
-  while reader.next() {
+  while next_row(edit reader) {
     invariant total == total_loss(shocks)
 
     shock = read_shock(reader, terms, year_count, edit spellings)

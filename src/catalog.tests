@@ -97,10 +97,13 @@ fn expect_lookalikes(a: Text, b: Text) {
 
 test "no character that can't be seen makes a region of its own" {
   for c in unseen_chars() {
-    expect regions_of(["{c}"]) fails BadLine { line: 2, problem: :blank_region }
+    is_line_break = c is '\n' | '\r'
+    problem: Problem = if is_line_break { :stray_quote } else { :blank_region }
+    expect regions_of(["{c}"]) fails BadLine { line: 2, problem }
     expect_lookalikes("a b", "A {c}B")
     if c.is_space() {
-      expect regions_of(["a b", "{c}a b{c}"]) == ["a b", "a b"]
+      padded = if is_line_break { "a b{c}" } else { "{c}a b{c}" }
+      expect regions_of(["a b", padded]) == ["a b", "a b"]
       if c != ' ' { expect_lookalikes("a b", "a{c}b") }
     } else {
       expect_lookalikes("a b", "{c}a b")
