@@ -778,6 +778,16 @@ test "a missing or added space doesn't make a second region" with scenarios {
   })
 }
 
+test "a control character, or an invisible one before an accent, doesn't make a second region"
+    with scenarios {
+  with_tool(() => {
+    expect run_on_names("North Coast", "North Coast\u{7f}") == refusal(1, lookalike)
+    expect run_on_names("Zu\u{308}rich", "Zu\u{34f}\u{308}rich") == refusal(1, lookalike)
+    expect run_on_names("Zu\u{308}rich", "Zu\u{200b}\u{308}rich") == refusal(1, lookalike)
+    expect run_on_names("A", "\u{1} \u{2800}") == refusal(1, "line 3: the region is blank")
+  })
+}
+
 const stray_quote =
   "a quote may be stray, as a cell runs over several lines and begins with a comma or a line break"
 
