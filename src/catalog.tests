@@ -77,12 +77,16 @@ test "a name that can't be seen is blank" {
   expect regions_of(["\u{200b}"]) fails BadLine { line: 2, problem: :blank_region }
 }
 
+fn is_control(c: Char) -> Bool { Int(c) is 0..=0x1f | 0x7f..=0x9f }
+
 // Returns every kind of space, and every character that isn't drawn at all.
 fn unseen_chars() -> List<Char> {
   var found = List<Char>()
   for code in 0..=0x10_ffff {
     c = Char.of(u32(code)) else continue
-    if c.is_space() or unicode.is_default_ignorable(c) { found.push(c) }
+    if c.is_space() or is_control(c) or unicode.is_default_ignorable(c) or code == 0x2800 {
+      found.push(c)
+    }
   }
 
   found
@@ -101,7 +105,7 @@ test "no character that can't be seen makes a region of its own" {
     problem: Problem = if is_line_break { :stray_quote } else { :blank_region }
     expect regions_of(["{c}"]) fails BadLine { line: 2, problem }
     expect_lookalikes("a b", "A {c}B")
-    if c.is_space() {
+    if c.is_space() and (not is_control(c) or c == '\t' or is_line_break) {
       padded = if is_line_break { "a b{c}" } else { "{c}a b{c}" }
       expect regions_of(["a b", padded]) == ["a b", "a b"]
       if c != ' ' { expect_lookalikes("a b", "a{c}b") }
@@ -113,6 +117,30 @@ test "no character that can't be seen makes a region of its own" {
 
     // Some names need one, as Persian needs the non-joiner, so it's kept if it's always there.
     expect regions_of(["a{c}b", "A{c}B", "a-b"]) == ["a{c}b", "a{c}b", "a-b"]
+  }
+}
+
+test "no character that can't be seen makes a region of its own by coming between two others" {
+  // These have an accent, two accents out of order, a Turkish dot, an iota that's written as an
+  // accent, and Hangul letters that make one syllable.
+  name =
+    each("u\u{308}", "e\u{302}\u{323}", "I\u{307}", "α\u{345}\u{301}", "\u{1112}\u{1161}\u{11ab}")
+  for c in unseen_chars() {
+    for (at, _) in unicode.char_indices(name) {
+      if at > 0 {
+        expect_lookalikes(unicode.nfc(name), "{name[..at]}{c}{name[at..]}")
+      }
+    }
+  }
+}
+
+test "a character that can be seen is a name, and makes another region" {
+  unseen = Set.of(unseen_chars())
+  for code in 0..0x3400 {
+    c = Char.of(u32(code)) else continue
+    if unseen.has(c) or c == '"' { continue }
+
+    expect regions_of(["{c}", "a", "a{c}"])[2] == "a{c}"
   }
 }
 
