@@ -40,7 +40,7 @@ The input is CSV in UTF-8, from a file or from standard input, with a row for ea
 | Column | What it holds |
 |-|-|
 | `time` | A time with seconds and a zone, such as `2026-03-03T16:35:00Z` or `2026-03-04T05:35:00+13:00` |
-| `region` | Any name. Case and the spaces around it don't matter. Two names that otherwise differ only in spacing or invisible characters are refused, such as `West Port` and `Westport` |
+| `region` | Any name. Case and the spaces and tabs around it don't matter. Two names that otherwise differ only in spacing or invisible characters are refused, such as `West Port` and `Westport`. Control characters count as invisible |
 | `loss` | An amount of 0 or more, in whole cents and with no commas, such as `1250000.50` or `2.5e6` |
 | `year` | Only with `--years N`: a whole number from 1 to N, in digits. It's just a label, and times aren't checked against it |
 

@@ -57,24 +57,38 @@ fn next_row(edit reader: csv.Reader) -> Bool {
   has_row
 }
 
-fn cell(reader: csv.Reader, column: Str) -> Str {
-  unicode.trim(reader.get(column) else panic("the header was checked"))
+fn untrimmed_cell(reader: csv.Reader, column: Str) -> Str {
+  reader.get(column) else panic("the header was checked")
+}
+
+fn cell(reader: csv.Reader, column: Str) -> Str { unicode.trim(untrimmed_cell(reader, column)) }
+
+// U+2800 is the Braille cell with no dots.
+fn is_invisible(c: Char) -> Bool {
+  unicode.is_default_ignorable(c) or unicode.category(c) == :control or c == '\u{2800}'
+}
+
+// Says whether the character doesn't matter around a name. Unicode counts three more control
+// characters as spaces, but they're invisible like the rest.
+fn is_padding(c: Char) -> Bool {
+  c is '\t' | '\n' | '\r' or (c.is_space() and not is_invisible(c))
 }
 
 // Names that differ only in case have the same key. Turkish pairs i with İ and ı with I, where
-// English pairs i with I, so all four count as one letter. `name_key` turns İ into an i and a dot.
+// English pairs i with I, so all four count as one letter. Folding turns İ into an i and a dot.
+// `unicode.name_key` won't do here, as it trims some invisible characters.
 pub fn caseless_key(name: Str) -> Text {
-  unicode.name_key(name.replace("ı", "i")).replace("i\u{307}", "i")
+  unicode.nfc(unicode.fold_full(unicode.nfd(name.replace("ı", "i")))).replace("i\u{307}", "i")
 }
 
 // Names also share this key if they differ in their spacing, or in characters that aren't drawn.
 fn appearance_key(name: Str) -> Text {
   var drawn = ""
-  for c in caseless_key(unicode.words(name).join("")).chars {
-    if not unicode.is_default_ignorable(c) { drawn.push_char(c) }
+  for c in name.chars {
+    if not c.is_space() and not is_invisible(c) { drawn.push_char(c) }
   }
 
-  drawn
+  caseless_key(drawn)
 }
 
 // Each region's first spelling, under both keys of every name that it's had. Neither key does for
@@ -84,7 +98,7 @@ data Spellings { by_case: Map<Text, Text> = Map(), by_appearance: Map<Text, Text
 // Returns the first spelling of the row's region. A region that was split by a stray capital or
 // space would get two deductibles and two ceilings.
 fn read_region(reader: csv.Reader, edit spellings: Spellings) -> Text {
-  name = cell(reader, "region")
+  name = unicode.trim_where(untrimmed_cell(reader, "region"), is_padding)
   caseless = caseless_key(name)
   if spellings.by_case.get(caseless) is some(known) and known == name { return known }
 
@@ -127,7 +141,8 @@ fn read_shock(
   // Such a window's end couldn't be printed.
   if ShockTime.of(moment + terms.length()) is none { fail BadLine { line, problem: :too_late } }
 
-  region = read_region(reader, edit spellings)
+  // White space that isn't padding counts in matching a name, but isn't reported.
+  region: Text = unicode.trim(read_region(reader, edit spellings))
   Shock { line, time: moment, region, loss: read_loss(reader), year: read_year(reader, year_count) }
 }
 

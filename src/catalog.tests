@@ -73,6 +73,10 @@ test "a name that only looks like an earlier one is refused" {
   expect regions_of(["North Coast", lookalike]) fails BadLine { line: 3, problem: :lookalike }
 }
 
+test "a name that always has a form feed at its end is reported without it" {
+  expect regions_of(["Bay\u{c}", "BAY\u{c} "]) == ["Bay", "Bay"]
+}
+
 test "a name that can't be seen is blank" {
   expect regions_of(["\u{200b}"]) fails BadLine { line: 2, problem: :blank_region }
 }
