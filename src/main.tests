@@ -788,6 +788,28 @@ test "a control character, or an invisible one before an accent, doesn't make a 
   })
 }
 
+test "a Turkish capital with an accent is the same region" with scenarios {
+  report = """
+    Terms: windows of 72 hours, deductible 10.00, ceiling 50.00
+
+    Region: Hani\u{302}
+    Event    Opens                 Closes                Shocks    Loss  Recovered  Retained
+    1        2026-03-01T00:00:00Z  2026-03-04T00:00:00Z       2  120.00      50.00     70.00
+    Outside                                                   0    0.00       0.00      0.00
+    Total                                                     2  120.00      50.00     70.00
+
+    Total loss                                120.00
+    Recovered                                  50.00
+    Retained                                   70.00
+    Recovered by starting at the first shock   50.00
+    Gained by placing the windows               0.00
+
+    """
+  with_tool(() => {
+    expect run_on_names("Hani\u{302}", "HANİ\u{302}") == CommandResult { stdout: report }
+  })
+}
+
 const stray_quote =
   "a quote may be stray, as a cell runs over several lines and begins with a comma or a line break"
 
