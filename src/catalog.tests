@@ -62,6 +62,42 @@ test "no letter splits a region by its case, or by how its accents are encoded" 
   expect split == []
 }
 
+// Writes each of the four letters under these accents, as it's typed and in both normal forms.
+fn expect_one_letter_under(accents: Str) {
+  typed = ["i", "I", "İ", "ı"].map(letter => "{letter}{accents}z")
+  names = typed + typed.map(name => unicode.nfc(name)) + typed.map(name => unicode.nfd(name))
+  expect regions_of(names).all(region => region == names[0])
+}
+
+test "i, I, İ and ı are one letter under every accent, and the accent still counts" {
+  for code in 0..0x2_0000 {
+    accent = Char.of(u32(code)) else continue
+    if unicode.category(accent) is not :nonspacing_mark | :spacing_mark | :enclosing_mark {
+      continue
+    }
+
+    expect_one_letter_under("{accent}")
+    if accent != '\u{307}' and not unicode.is_default_ignorable(accent) {
+      expect regions_of(["i", "İ{accent}"]) == ["i", "İ{accent}"]
+    }
+  }
+}
+
+test "i, I, İ and ı are one letter under any pile of accents" {
+  // Unicode puts the first three before a dot above, and the rest after it.
+  accents = ["\u{334}", "\u{328}", "\u{323}", "\u{307}", "\u{302}", "\u{315}", "\u{345}", ""]
+  for a in accents {
+    for b in accents {
+      for c in accents { expect_one_letter_under("{a}{b}{c}") }
+    }
+  }
+}
+
+test "a dot above counts on any other letter, or on top of another accent" {
+  names: List<Text> = ["iz", "iż", "ịz", "ịż", "iq", "iq\u{307}", "í", "í\u{307}"]
+  expect regions_of(names) == names
+}
+
 test "names with different letters or accents are different regions" {
   names = "abcçdefgğhiíîïjklmnoöōprsştuüvyzżαάи山川".char_list().map(letter => "{letter}")
   expect regions_of(names) == names
