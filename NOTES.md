@@ -39,7 +39,7 @@ Without `--years`, the whole input is one year. With it, a region's rules hold i
 - Times are kept to the microsecond, and any finer digits are dropped. Reports give them in UTC. A leap second is read as the second after it, and adds nothing to a window's length.
 - Regions are reported in the order in which they first appear, under their first spelling. With `--years`, that's their order in the year's own rows, and their first spelling in the whole file.
 - Names that differ only in case are one region. Names that differ by more than case, but not once all their spaces and invisible characters are left out, are refused and never merged. Any other difference, such as a typo or a hyphen in place of a space, makes another region.
-- Accents count in a region's name, even where capitals usually drop them, so "Πάτρα" and "ΠΑΤΡΑ" are two regions. But i, I and the Turkish İ and ı are all one letter.
+- Accents count in a region's name, even where capitals usually drop them, so "Πάτρα" and "ΠΑΤΡΑ" are two regions. But i, I and the Turkish İ and ı are all one letter, under any accent, so a dot that sits right on an i doesn't count.
 - The invisible characters are the control characters, the blank U+2800 and Unicode's default ignorable ones, such as U+200B. One counts wherever it stands, even between a letter and its accent.
 - A region's name is blank, and refused, if it has only spaces and invisible characters.
 - One bad row refuses the whole input, with its line number. A header with no rows gives a report of zeros, but an empty input is refused.

@@ -74,11 +74,31 @@ fn is_padding(c: Char) -> Bool {
   c is '\t' | '\n' | '\r' or (c.is_space() and not is_invisible(c))
 }
 
+const dot_above = '\u{307}'
+
+// Says whether normalizing puts the character before a dot above, as it does an accent below.
+fn sorts_before_dot(c: Char) -> Bool { unicode.nfd("{dot_above}{c}") != "{dot_above}{c}" }
+
+// Drops each dot that sits right on an i, from a name whose accents are separate and in order.
+fn without_dots_on_i(take name: Text) -> Text {
+  if not name.contains("{dot_above}") { return name }
+
+  var kept = "", is_on_i = false
+  for c in name.chars {
+    if is_on_i and c == dot_above { continue }
+
+    is_on_i = c == 'i' or (is_on_i and sorts_before_dot(c))
+    kept.push_char(c)
+  }
+
+  kept
+}
+
 // Names that differ only in case have the same key. Turkish pairs i with İ and ı with I, where
 // English pairs i with I, so all four count as one letter. Folding turns İ into an i and a dot.
 // `unicode.name_key` won't do here, as it trims some invisible characters.
 pub fn caseless_key(name: Str) -> Text {
-  unicode.nfc(unicode.fold_full(unicode.nfd(name.replace("ı", "i")))).replace("i\u{307}", "i")
+  unicode.nfc(without_dots_on_i(unicode.fold_full(unicode.nfd(name.replace("ı", "i")))))
 }
 
 // Names also share this key if they differ in their spacing, or in characters that aren't drawn.
