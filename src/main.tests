@@ -887,6 +887,13 @@ test "a date that doesn't exist isn't blamed only on its seconds and zone" with 
   })
 }
 
+test "a time outside the years 0 to 9999 is told so" with scenarios {
+  with_tool(() => {
+    expect run_command(small_layer, input: "time,region,loss\n9999-12-31T23:00:00-13:00,A,60\n")
+      == refusal(1, "line 2: the time is outside the years 0 to 9999 in UTC")
+  })
+}
+
 test "a wrong option or a missing file exits with 2" with scenarios {
   with_tool(() => {
     expect run_command("x {layer}") == refusal(2, "\"x\": no such file or folder")
