@@ -12,6 +12,7 @@ pub table Problem | message: Str {
   missing_year    | "with --years, the header needs the column year"
   bad_year        | "the year has to be a whole number from 1 to --years, in digits"
   bad_time        | "the time has to exist, and have seconds and a zone, as in 2011-02-22T12:51:42+13:00"
+  outside_years   | "the time is outside the years 0 to 9999 in UTC"
   too_late        | "a window that opened at this time would close after the year 9999"
   blank_region    | "the region is blank"
   lookalike       | "the region differs from an earlier one only in spacing or invisible characters"

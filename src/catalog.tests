@@ -317,6 +317,49 @@ test "every window has to close by the end of the year 9999" {
   expect read_rows("9999-12-29T00:00:00Z,A,1") fails BadLine { line: 2, problem: :too_late }
 }
 
+fn read_at(text: Str) -> List<Shock> { read_rows("{text},A,1") }
+
+type MinuteOfDay = Int where 0 <= it < 1440
+type ZoneMinutes = Int where -1440 < it < 1440
+
+fn clock(minutes: Int) -> Text { "{(minutes / 60).zero_pad(2)}:{(minutes % 60).zero_pad(2)}" }
+
+test "a time on the first or the last day is outside the years just if it is in UTC" (
+  local: MinuteOfDay,
+  zone: ZoneMinutes,
+) {
+  rest = "T{clock(local)}:00{if zone < 0 { "-" } else { "+" }}{clock(zone.abs())}"
+  in_utc = local - zone
+  if in_utc < 0 {
+    expect read_at("0000-01-01{rest}") fails BadLine { line: 2, problem: :outside_years }
+  } else {
+    expect read_at("0000-01-01{rest}").size == 1
+  }
+
+  problem: Problem = if in_utc >= 1440 { :outside_years } else { :too_late }
+  expect read_at("9999-12-31{rest}") fails BadLine { line: 2, problem }
+}
+
+test "a time is called outside the years only if nothing else is wrong with it" {
+  outside = [
+    "9999-12-31T23:59:60Z", "10000-01-01T00:00:00Z", "+10000-02-29T00:00:00Z",
+    "-0001-12-31T23:59:59Z", "-0004-02-29T00:00:00Z", "9223372036854775807-12-31T23:00:00-13:00",
+  ]
+  malformed = [
+    "9999-12-31T23:00-13:00", "9999-12-32T23:00:00-13:00", "9999-12-31T23:00:00-24:00",
+    "10000-01-01T00:00:00", "10100-02-29T00:00:00Z", "-0001-02-29T00:00:00Z",
+    "10000-01-01T00:00:00+13:00", "02026-01-01T00:00:00Z", "26-01-01T00:00:00Z",
+    "--0001-01-01T00:00:00Z", "-", "",
+  ]
+  for text in outside {
+    expect read_at(text) fails BadLine { line: 2, problem: :outside_years }
+  }
+
+  for text in malformed {
+    expect read_at(text) fails BadLine { line: 2, problem: :bad_time }
+  }
+}
+
 test "the total loss has to fit" {
   most = "2020-01-01T00:00:00Z,A,92233720368547758.07\n"
   expect read_rows(most)[0].loss == Int.max_value()
