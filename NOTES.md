@@ -37,6 +37,7 @@ Without `--years`, the whole input is one year. With it, a region's rules hold i
 - Every row is a loss of its own, even if it's the same as another. Rows at one instant in one region are never split between events.
 - A row with no loss is still checked, listed and counted as a shock: in the event whose window covers it, or else outside. It counts for the order and spelling of regions, and a region with only such rows is reported with no events.
 - Times are kept to the microsecond, and any finer digits are dropped. Reports give them in UTC. A leap second is read as the second after it, and adds nothing to a window's length.
+- A time that's wrong only in falling outside the years 0 to 9999 in UTC is told so, even if its year is written as 10000 or -0001.
 - Regions are reported in the order in which they first appear, under their first spelling. With `--years`, that's their order in the year's own rows, and their first spelling in the whole file.
 - Names that differ only in case are one region. Names that differ by more than case, but not once all their spaces and invisible characters are left out, are refused and never merged. Any other difference, such as a typo or a hyphen in place of a space, makes another region.
 - Accents count in a region's name, even where capitals usually drop them, so "Πάτρα" and "ΠΑΤΡΑ" are two regions. But i, I and the Turkish İ and ı are all one letter, under any accent, so a dot that sits right on an i doesn't count.

@@ -134,6 +134,25 @@ fn read_region(reader: csv.Reader, edit spellings: Spellings) -> Text {
   first
 }
 
+// Says whether the text is a time in every other way, but outside the years 0 to 9999 in UTC.
+// `time.parse` takes only four digits for a year, so it's given one with the same calendar.
+fn is_outside_years(text: Str) -> Bool {
+  (digits, some(rest)) = text.trim_prefix("-").cut('-') else return false
+  year = text.trim_suffix("-{rest}").to_int() else return false
+  like_year = 2000 + year.floor_mod(400)
+  moment = time.parse("{like_year}-{rest}") else return false
+  year_in_utc = i128(year) + time.date(moment).year - like_year
+  digits.size >= 4 and not (0 <= year_in_utc <= 9999)
+}
+
+fn read_time(reader: csv.Reader) -> ShockTime {
+  text = cell(reader, "time")
+  if time.parse(text) is some(moment) { return moment }
+
+  problem: Problem = if is_outside_years(text) { :outside_years } else { :bad_time }
+  fail BadLine { line: reader.line, problem }
+}
+
 fn read_loss(reader: csv.Reader) -> Cents {
   text = cell(reader, "loss")
   if money.parse(text) is some(loss) { return loss }
@@ -157,7 +176,7 @@ fn read_shock(
   edit spellings: Spellings,
 ) -> Shock {
   line = reader.line
-  moment = time.parse(cell(reader, "time")) else fail BadLine { line, problem: :bad_time }
+  moment = read_time(reader)
 
   // Such a window's end couldn't be printed.
   if ShockTime.of(moment + terms.length()) is none { fail BadLine { line, problem: :too_late } }
