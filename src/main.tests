@@ -917,6 +917,13 @@ test "an option over the limit is called too large" with scenarios {
   })
 }
 
+test "a huge negative option is told that it can't be negative" with scenarios {
+  with_tool(() => {
+    expect run_command("--hours 72 --deductible 10 --ceiling -1e17", input: "time,region,loss\n")
+      == refusal(2, "--ceiling: can't be negative (see --help)")
+  })
+}
+
 test "a loss over the limit is called too large" with scenarios {
   input = "time,region,loss\n2026-03-01T00:00:00Z,A,92233720368547758.08\n"
   with_tool(() => {
