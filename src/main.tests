@@ -1391,14 +1391,16 @@ fn Spelling.write(self, digits: u64, power: Int) -> Text {
 
 // Judges the same amount by exact arithmetic, without reading any text.
 fn verdict_on(sign: Sign, digits: u64, power: Int) -> Verdict {
+  if sign == :minus and digits > 0 { return :negative }
+
   ten = big.Nat.from_u64(10)
   division = big.Nat.from_u64(digits).mul(ten.pow(max(power, 0))).div_rem(ten.pow(max(-power, 0)))
     else panic("no power of ten is 0")
   if not division.remainder.is_zero() { return :malformed }
 
-  cents = big.Integer.from_sign_and_magnitude(sign == :minus, division.quotient).to_int()
-    else return if sign == :minus { :malformed } else { :too_large }
-  if cents < 0 { :negative } else { :accepted(cents) }
+  cents =
+    big.Integer.from_sign_and_magnitude(false, division.quotient).to_int() else return :too_large
+  :accepted(cents)
 }
 
 type Power = Int where -3 <= it <= 22
@@ -1426,17 +1428,21 @@ test "an amount is read or refused by its value, however it's written" (
   })
 }
 
-test "only a well-formed amount is called too large, whatever its exponent" with scenarios {
+test "only a well-formed amount is called too large or negative, whatever its exponent"
+    with scenarios {
   over = [
     "1e99", "1E+99", "1.e17", ".1e18", "1e9999", "1e99999999999999999999", "1e9223372036854775807",
   ]
+  negative = ["-1e9999", "-1E+99", "-.001", "-1e99999999999999999999", "-1e-99999999999999999999"]
   malformed = [
+    "-", "-.", "--1e99", "-+1e99", "-1e", "-1e99x", "-1,000", "-inf", "-0e9999",
     "1e99x", "1e99e1", "1e99.0", "1e+-99", "++1e99", "+-1e99", "1.0.0e99", "e99", ".e99", "inf",
-    "-1e9999", "100,000,000,000,000,000", "100000000000000000e", "100000000000000000.001",
+    "100,000,000,000,000,000", "100000000000000000e", "100000000000000000.001",
     "0e99999999999999999999", "1e-99999999999999999999", "1e-9223372036854775808", "1e0001",
   ]
   with_tool(() => {
     for text in over { expect_verdict(text, :too_large) }
+    for text in negative { expect_verdict(text, :negative) }
     for text in malformed { expect_verdict(text, :malformed) }
   })
 }
