@@ -50,6 +50,7 @@ Without `--years`, the whole input is one year. With it, a region's rules hold i
 - An option that's given twice takes its last value.
 - A loss, the whole file's total loss, a deductible, a ceiling or a premium over 92,233,720,368,547,758.07 is refused, and so is a shock whose window would close after the year 9999.
 - A loss, a deductible, a ceiling or a premium over that limit is called too large, however long its exponent, in a message that gives the limit and the option or the line. One that's negative or has a fraction of a cent never is, whatever its size.
+- A negative deductible, ceiling or premium of any size, even -0.001, is told that it can't be negative.
 - `--share` is read by its value, as an amount is, so "62.500" and "6.25e1" are 62.5, and "62.505" is refused.
 - A share is rounded on each region's running total, in order of time, to the nearest cent with halves up. An event is due what it adds to that rounded total, and so is each window of starting at the first shock. Rounding each event by itself would break rules 4 and 5.
 - The annual limit is one ceiling more than `--reinstatements`, for all of a year's regions together. With `--share`, it's that share of them, rounded once to the nearest cent with halves up. It may be over the largest amount, and then cuts nothing. It moves no window.

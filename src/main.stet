@@ -12,11 +12,11 @@ import ./annual
 import ./catalog
 import ./contract { BasisPoints, Cents, Hours, Reinstatements, Terms, Year }
 import ./json_report
-import ./money { Money }
+import ./money
 import ./simulation
 import ./text_report
 
-// An option's amount as it was written. A Money would call one that's too large malformed.
+// An option's amount as it was written. A Money would call one that doesn't fit malformed.
 data Number { written: Text }
 
 Number is Shown {
@@ -27,7 +27,10 @@ Number is FromText {
   misfit = "has to be a number with at most 2 decimal places"
 
   fn read(text: Str) -> Number? {
-    if Money.read(text) is none and not money.is_too_large(text) { return none }
+    if money.parse(text) is none and not money.is_too_large(text) and not money.is_negative(text) {
+      return none
+    }
+
     Number { written: text }
   }
 }
