@@ -39,7 +39,7 @@ Without `--years`, the whole input is one year. With it, a region's rules hold i
 - Times are kept to the microsecond, and any finer digits are dropped. Reports give them in UTC. A leap second is read as the second after it, and adds nothing to a window's length.
 - A time that's wrong only in falling outside the years 0 to 9999 in UTC is told so, even if its year is written as 10000 or -0001.
 - Regions are reported in the order in which they first appear, under their first spelling. With `--years`, that's their order in the year's own rows, and their first spelling in the whole file.
-- Names that differ only in case are one region. Names that differ by more than case, but not once all their spaces and invisible characters are left out, are refused and never merged. Any other difference, such as a typo or a hyphen in place of a space, makes another region.
+- Names that differ only in case are one region, and ß counts as ss. Names that differ by more than case, but not once all their spaces and invisible characters are left out, are refused and never merged. Any other difference, such as a typo or a hyphen in place of a space, makes another region.
 - Accents count in a region's name, even where capitals usually drop them, so "Πάτρα" and "ΠΑΤΡΑ" are two regions. But i, I and the Turkish İ and ı are all one letter, under any accent, so a dot that sits right on an i doesn't count.
 - The invisible characters are the control characters, the blank U+2800 and Unicode's default ignorable ones, such as U+200B. One counts wherever it stands, even between a letter and its accent.
 - A region's name is blank, and refused, if it has only spaces and invisible characters.
@@ -55,7 +55,7 @@ Without `--years`, the whole input is one year. With it, a region's rules hold i
 - A share is rounded on each region's running total, in order of time, to the nearest cent with halves up. An event is due what it adds to that rounded total, and so is each window of starting at the first shock. Rounding each event by itself would break rules 4 and 5.
 - The annual limit is one ceiling more than `--reinstatements`, for all of a year's regions together. With `--share`, it's that share of them, rounded once to the nearest cent with halves up. It may be over the largest amount, and then cuts nothing. It moves no window.
 - Events are paid in order of opening until the limit is used up. So are the windows of starting at the first shock, from an equal limit of their own.
-- Events that open together are paid by region name, ignoring case. Names are compared by code point, in lower case and with accents composed, so "_a" is before "Alps", "Zug" is before "Évian", and "İzmir" counts as "izmir".
+- Events that open together are paid by region name, ignoring case. Names are compared by code point, with their case folded as for matching and with accents composed, so "_a" is before "Alps", "Zug" is before "Évian", and "İzmir" counts as "izmir". ß counts as ss, so "Meißen" is before "Meitingen".
 - What's unpaid over the limit is what the chosen windows were due, at the share, and weren't paid.
 - `--premium` needs `--reinstatements` even if it's 0, and can't exceed the ceiling.
 - A year's reinstatement premium is `--premium` times its recovery, counted up to the exact, unrounded share of `--reinstatements` ceilings, divided by the whole ceiling. It's 0 if the ceiling is, and changes neither recovered nor retained.

@@ -44,6 +44,8 @@ The input is CSV in UTF-8, from a file or from standard input, with a row for ea
 | `loss` | An amount of 0 or more, in whole cents and with no commas, such as `1250000.50` or `2.5e6` |
 | `year` | Only with `--years N`: a whole number from 1 to N, in digits. It's just a label, and times aren't checked against it |
 
+Any other difference makes another region, with its own deductible and ceiling. So `01` and `1` are two regions, as are `Hawke's Bay` and `Hawke’s Bay` with their different apostrophes, and `North Coast` and `North-Coast`. But ß counts as ss, and i, I, İ and ı are one letter under any accent.
+
 **A lone `"` isn't a ditto mark.** In CSV it opens a cell that runs to the next quote, and would swallow rows. So a cell in any column is refused if it holds a line break and begins, after any spaces, with a comma or a line break. The message gives the line on which its row begins. Other cells may run over several lines, so other pairs of stray quotes still make one cell of what's between them, with no warning: a note of `"big` and a later one of `6"` lose a row.
 
 ## Options
@@ -68,7 +70,7 @@ A row with a loss of 0 has no say in any window. It's still checked, listed and 
 The exit code is 0 for a report, 1 for a mistake in the input, 2 for a wrong option or a file that can't be read, and 3 if the report couldn't be written. A pipe that's closed early, as by `| head`, ends it quietly with 141.
 
 ## The annual limit
-`--reinstatements` moves no window. Events are paid in order of opening until the limit is used up, and those that open together go by region name, ignoring case, in Unicode order. An event that's cut, even to nothing, is still an event, and its unpaid part is retained. Every figure shows what's really paid, and the totals add what went unpaid over the limit, and the reinstatement premium.
+`--reinstatements` moves no window. Events are paid in order of opening until the limit is used up, and those that open together go by region name, ignoring case, in Unicode order. There too ß counts as ss, so Meißen is paid before Meitingen. An event that's cut, even to nothing, is still an event, and its unpaid part is retained. Every figure shows what's really paid, and the totals add what went unpaid over the limit, and the reinstatement premium.
 
 The windows of starting at the first shock are paid in the same way, from an equal limit of their own. One region may then do worse than that figure, but a year never does.
 
@@ -104,7 +106,7 @@ Both cover all N years, and a year with no rows counts as zeros. Each mean is ro
 "1 in T" is the k-th largest of the N years, where k is N / T rounded down. It's given for each T of 10, 25, 50, 100, 200, 250, 500 and 1,000 that's at most N. **Each column is ranked by itself, so these rows needn't add up:** above, the largest recovery is year 3's, and the most retained is year 9's.
 
 ## What's proved
-These hold for any shocks that the reader accepts and any terms, with or without `--allow-short`. They cover the calculation, and not reading the input or printing the report. **Deciding which rows are in one region is only tested,** and so is putting names in lower case to order them. If two spellings aren't matched, the proofs take them as two regions, each with its own deductible and ceiling. REVIEWS.md lists names that are wrongly split or ordered today.
+These hold for any shocks that the reader accepts and any terms, with or without `--allow-short`. They cover the calculation, and not reading the input or printing the report. **Deciding which rows are in one region is only tested,** and so is folding names' case to order them. If two spellings aren't matched, the proofs take them as two regions, each with its own deductible and ceiling.
 
 With any share or annual limit:
 - Recovered and retained cents add up to the loss, for each event, region and year, and in total.
@@ -143,7 +145,8 @@ It's also proved that reading any bytes as CSV, placing the windows, sharing and
 
 ## What's only tested
 - That the CSV and the options are read rightly, that valid ones are accepted and bad ones refused, and that a region's spellings are matched or refused.
-- That an amount over the limit of 92,233,720,368,547,758.07 is called too large, however it's written, and that no other is.
+- That an amount over the limit of 92,233,720,368,547,758.07 is called too large, however it's written, and that no other is. The same goes for calling an option negative, and a time outside the years 0 to 9999.
+- That a file with ditto marks is refused, whichever rows and columns they're in.
 - That the reports show the proved figures. Both are read back on generated inputs: the JSON has to equal the calculation, and the text has to add up and agree with the JSON.
 - That times written in other zones give the same report, and that a file's shuffled rows give the same events, even if another spelling of a region then comes first.
 - That a row with no loss is checked like any other, and can give its region its spelling.

@@ -36,6 +36,7 @@ test "events that open together go by name, ignoring case, in Unicode order" {
     ("Zug", "Évian"),
     ("Zug", "E\u{301}vian"),
     ("İzmir", "Jena"),
+    ("Meißen", "Meitingen"),
     ("ırmak", "Izmit"),
     ("\u{ff5a}", "\u{20000}"),
   )

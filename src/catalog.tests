@@ -104,6 +104,13 @@ test "names with different letters or accents are different regions" {
   expect regions_of(["West Port", "West-Port"]) == ["West Port", "West-Port"]
 }
 
+test "ß is ss, but leading zeros and the kind of apostrophe count" {
+  expect regions_of(["Aßling", "Assling"]) == ["Aßling", "Aßling"]
+
+  names: List<Text> = ["01", "1", "Hawke's Bay", "Hawke’s Bay"]
+  expect regions_of(names) == names
+}
+
 test "a name that only looks like an earlier one is refused" {
   lookalike = each("North\u{a0}Coast", "North  Coast", "\u{feff}North Coast", "NORTH COAST\u{200b}")
   expect regions_of(["North Coast", lookalike]) fails BadLine { line: 3, problem: :lookalike }
