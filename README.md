@@ -44,7 +44,7 @@ The input is CSV in UTF-8, from a file or from standard input, with a row for ea
 | `loss` | An amount of 0 or more, in whole cents and with no commas, such as `1250000.50` or `2.5e6` |
 | `year` | Only with `--years N`: a whole number from 1 to N, in digits. It's just a label, and times aren't checked against it |
 
-Any other difference makes another region, with its own deductible and ceiling. So `01` and `1` are two regions, as are `Hawke's Bay` and `Hawke’s Bay` with their different apostrophes, and `North Coast` and `North-Coast`. But ß counts as ss, and i, I, İ and ı are one letter under any accent.
+Names that differ in more than case, spacing and invisible characters are two regions, each with its own deductible and ceiling. That goes for `01` and `1`, for `Hawke's Bay` and `Hawke’s Bay` with their different apostrophes, and for `North Coast` and `North-Coast`. But ß counts as ss, and i, I, İ and ı are one letter under any accent.
 
 **A lone `"` isn't a ditto mark.** In CSV it opens a cell that runs to the next quote, and would swallow rows. So a cell in any column is refused if it holds a line break and begins, after any spaces, with a comma or a line break. The message gives the line on which its row begins. Other cells may run over several lines, so other pairs of stray quotes still make one cell of what's between them, with no warning: a note of `"big` and a later one of `6"` lose a row.
 
