@@ -1,8 +1,5 @@
 # Notes
 
-## Open questions about the spec
-- Do all control characters around a name count as invisible? The owner says that they do wherever they stand, but also that spaces and tabs around a name don't matter, and that cells over several lines are read as before. For now a tab, or an LF or a CR after the name, doesn't matter. U+000B, U+000C and U+0085, which Unicode also calls white space, are invisible: a name with one at either end is refused beside the same name without it, though it's reported without it.
-
 ## Rules that must always hold
 Without `--years`, the whole input is one year. With it, a region's rules hold in each year by itself.
 
@@ -42,6 +39,7 @@ Without `--years`, the whole input is one year. With it, a region's rules hold i
 - Names that differ only in case are one region, and ß counts as ss. Names that differ by more than case, but not once all their spaces and invisible characters are left out, are refused and never merged. Any other difference, such as a typo or a hyphen in place of a space, makes another region.
 - Accents count in a region's name, even where capitals usually drop them, so "Πάτρα" and "ΠΑΤΡΑ" are two regions. But i, I and the Turkish İ and ı are all one letter, under any accent, so a dot that sits right on an i doesn't count.
 - The invisible characters are the control characters, the blank U+2800 and Unicode's default ignorable ones, such as U+200B. One counts wherever it stands, even between a letter and its accent.
+- A tab around a name, or an LF or a CR after it, doesn't matter. U+000B, U+000C and U+0085 count as invisible: a name with one at either end is refused beside the same name without it, though it's reported without it.
 - A region's name is blank, and refused, if it has only spaces and invisible characters.
 - One bad row refuses the whole input, with its line number. A header with no rows gives a report of zeros, but an empty input is refused.
 - The rule on stray quotes covers the header too. A line break there is an LF or a CR, and a space is any other white space, such as a tab. If the row is also wrong in another way, the stray quote is the reason that's given.
