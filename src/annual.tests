@@ -1,14 +1,7 @@
 import ./contract { BasisPoints }
-import ./samples { FewReinstatements, Hour, SmallHours, SmallLoss, at_hour }
+import ./samples { FewReinstatements, Hour, Place, SmallHours, SmallLoss, named, shocks_in, usual }
 
-const one_ceiling = Terms { hours: 72, deductible: 10, ceiling: 50, reinstatements: 0 }
-
-fn shocks_in(rows: [(Text, Int, Int)]) -> List<Shock> {
-  List.filled_by(rows.size, at => {
-    (region, hour, loss) = rows[at]
-    Shock { line: at + 2, time: at_hour(hour), region, loss }
-  })
-}
+const one_ceiling = Terms { ..usual, reinstatements: 0 }
 
 // Returns what each region's events are paid.
 fn payments(account: Account) -> List<List<Cents>> {
@@ -78,16 +71,9 @@ test "a share of 100 gives the same figures as no share" (
   ceiling: SmallLoss,
   reinstatements: FewReinstatements?,
 ) {
-  shocks = shocks_in(rows.map(((place, hour, loss)) => ("{place.title}", Int(hour), Int(loss))))
+  shocks = shocks_in(named(rows))
   terms = Terms { hours, deductible, ceiling, reinstatements, premium: ceiling / 2 }
   expect settle(shocks, Terms { ..terms, share: 10_000 }) == settle(shocks, terms)
-}
-
-// These are in the order in which they're paid, which isn't that of their bytes.
-table Place | title: Str {
-  alps      | "alps"
-  bay       | "Bay"
-  coast     | "coast"
 }
 
 // Takes one cent at a time from the last (opening, place, cents) that has any, until they fit.
@@ -113,7 +99,7 @@ test "the limit cuts what a plain model cuts, and changes nothing else" (
   reinstatements: FewReinstatements,
   share: BasisPoints?,
 ) {
-  shocks = shocks_in(rows.map(((place, hour, loss)) => ("{place.title}", Int(hour), Int(loss))))
+  shocks = shocks_in(named(rows))
   terms = Terms { hours, deductible, ceiling, allows_short, share }
   account = settle(shocks, Terms { ..terms, reinstatements })
   limit = ((reinstatements + 1) * ceiling * (share else 10_000) + 5000) / 10_000

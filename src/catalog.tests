@@ -1,6 +1,4 @@
-import ./samples { at_hour }
-
-const usual = Terms { hours: 72, deductible: 10, ceiling: 50 }
+import ./samples { at_hour, usual }
 
 fn read_rows(rows: Str) -> List<Shock> { read("time,region,loss\n{rows}", usual) }
 

@@ -7,7 +7,7 @@ import server/scenarios { CommandResult, run_command, start_command, write_file 
 import ./annual { Account }
 import ./contract { Shock }
 import ./read_back { Figures, TextReport, TextYear, TextYears }
-import ./samples { FewReinstatements, Hour, SmallHours, SmallLoss }
+import ./samples { FewReinstatements, FewYears, Hour, SmallHours, SmallLoss, in_years }
 import ./settlement { Amounts }
 import ./simulation { Statistic }
 
@@ -940,7 +940,7 @@ test "a reader that goes away ends the tool with 141" with scenarios {
   })
 }
 
-table Place    | title: Str      | cell: Str {
+table Name     | title: Str      | cell: Str {
   plain        | "North Coast"   | "North Coast"
   quoted       | `Ōtaki, "East"` | `"Ōtaki, ""East"""`
   like_a_label | "Total"         | "Total"
@@ -965,7 +965,7 @@ table Unit | cents: Int {
 // These put a shock just before, on or just after a window's edge.
 type Micros = Int where 0 <= it <= 2
 
-data Row { place: Place, hour: Hour, micros: Micros, loss: SmallLoss, zone: time.Offset }
+data Row { name: Name, hour: Hour, micros: Micros, loss: SmallLoss, zone: time.Offset }
 type Rows = List<Row> where it.size <= 30
 
 data Case {
@@ -999,7 +999,7 @@ fn Case.shocks(self) -> List<Shock> {
   List.filled_by(@rows.size, at => {
     row = @rows[at]
     moment = start + row.hour * 1h + row.micros * 1us
-    Shock { line: at + 2, time: moment, region: row.place.title, loss: row.loss * @unit.cents }
+    Shock { line: at + 2, time: moment, region: row.name.title, loss: row.loss * @unit.cents }
   })
 }
 
@@ -1010,7 +1010,7 @@ fn Case.lines(self) -> List<Text> {
   var lines: List<Text> = ["time,region,loss"]
   for at, shock in @shocks() {
     local_time = time.Timestamp.of(shock.time).format_with_offset(@rows[at].zone)
-    lines.push("{local_time},{@rows[at].place.cell},{amount(shock.loss)}")
+    lines.push("{local_time},{@rows[at].name.cell},{amount(shock.loss)}")
   }
 
   lines
@@ -1224,8 +1224,6 @@ fn with_years(lines: [Text], years: [Year]) -> List<Text> {
   })
 }
 
-type FewYears = Int where 1 <= it <= 60
-
 test "both reports of simulated years show the calculation, and the years add up" (
   drawn: Case,
   year_count: FewYears,
@@ -1233,7 +1231,7 @@ test "both reports of simulated years show the calculation, and the years add up
 ) with scenarios {
   years = draw_years(drawn.rows.size, year_count, seed)
   lines = with_years(drawn.lines(), years)
-  shocks = drawn.shocks().map(shock => Shock { ..shock, year: years[shock.line - 2] })
+  shocks = in_years(drawn.shocks(), years)
   terms = drawn.terms()
   var expected = simulation.settle(shocks, terms, year_count)
   for edit settled in expected.years { settled.account = read_back.as_reported(settled.account) }

@@ -1,6 +1,4 @@
-import ./samples { Hour, SmallHours, SmallLoss, at_hour, hours, shocks_of, widened }
-
-const usual = Terms { hours: 72, deductible: 10, ceiling: 50 }
+import ./samples { Hour, SmallHours, SmallLoss, at_hour, hours, shocks_of, usual, widened }
 
 fn best(rows: [(Int, Int)], terms: Terms = usual) -> List<Window> {
   best_windows(Timeline(shocks_of(rows)), terms)

@@ -1,6 +1,4 @@
-import ./samples { Hour, SmallHours, SmallLoss, at_hour, hours, shocks_of }
-
-const usual = Terms { hours: 72, deductible: 10, ceiling: 50 }
+import ./samples { Hour, Place, SmallHours, SmallLoss, hours, named, shocks_in, shocks_of, usual }
 
 test "an event has its shocks, and the rest are left outside" {
   shocks = shocks_of([(80, 20), (300, 4), (0, 1), (60, 20)])
@@ -23,17 +21,12 @@ test "an event has its shocks, and the rest are left outside" {
 }
 
 test "regions don't share a window, a deductible or a ceiling" {
-  var shocks = shocks_of([(0, 100), (0, 100), (1, 6), (1, 6)])
-  shocks[1].region = "South"
-  shocks[2].region = "East"
-  shocks[3].region = "West"
+  shocks = shocks_in([("North", 0, 100), ("South", 0, 100), ("East", 1, 6), ("West", 1, 6)])
   expect settle(shocks, usual).amounts == Amounts { loss: 212, recovered: 100, retained: 112 }
 }
 
 test "regions are listed as they first appear, and not by name, time or loss" {
-  var shocks = shocks_of([(5, 20), (9, 10), (1, 40), (6, 1)])
-  shocks[1].region = "West"
-  shocks[2].region = "East"
+  shocks = shocks_in([("North", 5, 20), ("West", 9, 10), ("East", 1, 40), ("North", 6, 1)])
   expect settle(shocks, usual).regions.map(region => region.name) == ["North", "West", "East"]
 }
 
@@ -44,15 +37,6 @@ test "the largest total loss doesn't overflow" {
     == Amounts { loss: most, recovered: most - 2, retained: 2 }
 }
 
-type Place = north | south
-
-fn shocks_in_places(rows: [(Place, Hour, SmallLoss)]) -> List<Shock> {
-  List.filled_by(rows.size, at => {
-    (place, hour, loss) = rows[at]
-    Shock { line: at, time: at_hour(hour), region: place.name, loss }
-  })
-}
-
 test "each loss is counted once, the cents add up, and the simple way does no better" (
   rows: List<(Place, Hour, SmallLoss)>,
   length: SmallHours,
@@ -60,7 +44,7 @@ test "each loss is counted once, the cents add up, and the simple way does no be
   ceiling: SmallLoss,
   allows_short: Bool,
 ) {
-  shocks = shocks_in_places(rows)
+  shocks = shocks_in(named(rows))
   settled = settle(shocks, Terms { hours: length, deductible, ceiling, allows_short })
   var counted = List<Shock>(), recovered = 0
   for region in settled.regions {
@@ -98,7 +82,7 @@ test "the simple recovery is that of starting at each region's first loss" (
   allows_short: Bool,
 ) {
   terms = Terms { hours: length, deductible, ceiling, allows_short }
-  settled = settle(shocks_in_places(rows), terms)
+  settled = settle(shocks_in(named(rows)), terms)
   expected = rows.group_by(row => row.0).map((_, own) => model_simple_recovery(own, terms))
   expect settled.regions.map(region => Int(region.simple_recovery)) == expected
   expect settled.simple_recovery == expected.sum()

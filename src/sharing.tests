@@ -1,8 +1,8 @@
 import ./contract { BasisPoints }
-import ./samples { Hour, SmallHours, SmallLoss, shocks_of, widened }
+import ./samples { Hour, SmallHours, SmallLoss, shocks_in, shocks_of, usual, widened }
 import ./settlement { Amounts }
 
-const half = Terms { hours: 72, deductible: 10, ceiling: 50, share: 5000 }
+const half = Terms { ..usual, share: 5000 }
 
 fn dues_of(region: Region) -> List<Cents> { region.events.map(event => event.amounts.recovered) }
 
@@ -14,8 +14,7 @@ test "an event is due what it adds to the rounded share, and is still one if tha
 }
 
 test "each region is rounded by itself" {
-  var shocks = shocks_of([(0, 11), (100, 11)])
-  shocks[1].region = "South"
+  shocks = shocks_in([("North", 0, 11), ("South", 100, 11)])
   expect settle(shocks, half).regions.map(dues_of) == [[1], [1]]
 }
 

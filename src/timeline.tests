@@ -2,7 +2,7 @@ import ./samples { Hour, SmallLoss, at_hour, hours, shocks_of, widened }
 
 test "shocks are put in order of time, and ties keep their order" {
   timeline = Timeline(shocks_of([(5, 1), (0, 2), (5, 3), (-1, 4)]))
-  expect timeline.shocks.map(shock => shock.line) == [4, 2, 1, 3]
+  expect timeline.shocks.map(shock => shock.line) == [5, 3, 2, 4]
 }
 
 test "a window's loss is that of the shocks in it" (
