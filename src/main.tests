@@ -6,22 +6,25 @@ import unicode
 import server/scenarios { CommandResult, run_command, start_command, write_file }
 import ./annual { Account }
 import ./contract { Shock }
-import ./read_back { Figures, TextReport, TextYear, TextYears }
-import ./samples { FewReinstatements, FewYears, Hour, SmallHours, SmallLoss, in_years }
+import ./end_to_end/read_back { Figures, TextReport, TextYear, TextYears }
+import ./samples { FewReinstatements, FewYears, Hour, SmallHours, SmallLoss, amount, in_years }
 import ./settlement { Amounts }
 import ./simulation { Statistic }
 
 const sequence: [u8] = embed "../examples/sequence.csv"
 const sequence_report: [u8] = embed "../examples/sequence.txt"
-const layer = "--hours 72 --deductible 10000000 --ceiling 50000000"
+
+pub const layer = "--hours 72 --deductible 10000000 --ceiling 50000000"
+pub const small_layer = "--hours 72 --deductible 10.00 --ceiling 50.00"
 
 fn text_of(bytes: [u8]) -> Str { bytes.utf8() else panic("the examples are text") }
 
-fn with_tool(scene: fn()) {
+// Runs the scene on a machine that has the tool, and the example's shocks in the file "in".
+pub fn with_tool(scene: fn()) {
   scenarios.run(main, autostart: false, files: [("in", text_of(sequence))], scene)
 }
 
-fn refusal(exit_code: u8, message: Str) -> CommandResult {
+pub fn refusal(exit_code: u8, message: Str) -> CommandResult {
   CommandResult { exit_code, stderr: "quakes: {message}\n" }
 }
 
@@ -73,8 +76,6 @@ test "the JSON report lists every shock, with amounts in cents" with scenarios {
       == CommandResult { stdout: pieces.join("") + "\n" }
   })
 }
-
-const small_layer = "--hours 72 --deductible 10.00 --ceiling 50.00"
 
 test "a row with no loss doesn't let a window open before the first loss" with scenarios {
   input = """
@@ -239,124 +240,6 @@ test "a row with no loss is listed in the short window that covers it" with scen
   })
 }
 
-test "the annual limit cuts the last events, and the report shows what's really paid"
-    with scenarios {
-  options = "{small_layer} --reinstatements 1 --premium 8.00"
-  input = """
-    time,region,loss
-    2026-03-01T00:00:00Z,North,45.00
-    2026-03-10T00:00:00Z,North,90.00
-    2026-03-05T00:00:00Z,South,70.00
-    2026-03-15T00:00:00Z,South,30.00
-    2026-03-25T00:00:00Z,North,4.00
-    """
-  expected = """
-    Terms: windows of 72 hours, deductible 10.00, ceiling 50.00, 1 reinstatement, premium 8.00
-
-    Region: North
-    Event    Opens                 Closes                Shocks    Loss  Recovered  Retained
-    1        2026-03-01T00:00:00Z  2026-03-04T00:00:00Z       1   45.00      35.00     10.00
-    2        2026-03-10T00:00:00Z  2026-03-13T00:00:00Z       1   90.00      15.00     75.00
-    Outside                                                   1    4.00       0.00      4.00
-    Total                                                     3  139.00      50.00     89.00
-
-    Left outside  Time                  Loss
-    line 6        2026-03-25T00:00:00Z  4.00
-
-    Region: South
-    Event    Opens                 Closes                Shocks    Loss  Recovered  Retained
-    1        2026-03-05T00:00:00Z  2026-03-08T00:00:00Z       1   70.00      50.00     20.00
-    2        2026-03-15T00:00:00Z  2026-03-18T00:00:00Z       1   30.00       0.00     30.00
-    Outside                                                   0    0.00       0.00      0.00
-    Total                                                     2  100.00      50.00     50.00
-
-    Total loss                                239.00
-    Recovered                                 100.00
-    Retained                                  139.00
-    Recovered by starting at the first shock  100.00
-    Gained by placing the windows               0.00
-    Unpaid over the annual limit               55.00
-    Reinstatement premium                       8.00
-
-    """
-  with_tool(() => {
-    expect run_command(options, input: input) == CommandResult { stdout: expected }
-  })
-}
-
-test "the JSON shows the limit's terms, and events that open together go by name" with scenarios {
-  options = "{small_layer} --reinstatements 0 --json"
-  input = """
-    time,region,loss
-    2026-03-02T00:00:00Z,South,60.00
-    2026-03-02T00:00:00Z,north,40.00
-    """
-  pieces = [
-    `{"terms":{"hours":72,"deductible_cents":1000,"ceiling_cents":5000,"allow_short":false,`,
-    `"reinstatements":0,"premium_cents":0},"loss_cents":10000,"recovered_cents":5000,`,
-    `"retained_cents":5000,"simple_recovery_cents":5000,"over_limit_cents":3000,`,
-    `"reinstatement_premium_cents":0,`,
-    `"regions":[{"name":"South","loss_cents":6000,"recovered_cents":2000,"retained_cents":4000,`,
-    `"simple_recovery_cents":2000,`,
-    `"events":[{"opens":"2026-03-02T00:00:00.000Z","closes":"2026-03-05T00:00:00.000Z",`,
-    `"loss_cents":6000,"recovered_cents":2000,"retained_cents":4000,`,
-    `"shocks":[{"line":2,"time":"2026-03-02T00:00:00.000Z","loss_cents":6000}]}],`,
-    `"outside":[]},{"name":"north","loss_cents":4000,"recovered_cents":3000,`,
-    `"retained_cents":1000,"simple_recovery_cents":3000,`,
-    `"events":[{"opens":"2026-03-02T00:00:00.000Z","closes":"2026-03-05T00:00:00.000Z",`,
-    `"loss_cents":4000,"recovered_cents":3000,"retained_cents":1000,`,
-    `"shocks":[{"line":3,"time":"2026-03-02T00:00:00.000Z","loss_cents":4000}]}],`,
-    `"outside":[]}]}`,
-  ]
-  with_tool(() => {
-    expect run_command(options, input: input) == CommandResult { stdout: pieces.join("") + "\n" }
-  })
-}
-
-test "a limit over the largest amount still works, and its premium is exact" with scenarios {
-  options = "--hours 72 --deductible 10.00 --ceiling 90000000000000000.00 --reinstatements 1000 --premium 30000000000000000.01"
-  input = """
-    time,region,loss
-    2026-03-01T00:00:00Z,North,60000000000000010.00
-    """
-  expected = """
-    Terms: windows of 72 hours, deductible 10.00, ceiling 90,000,000,000,000,000.00, 1,000 reinstatements, premium 30,000,000,000,000,000.01
-
-    Region: North
-    Event    Opens                 Closes                Shocks                       Loss                  Recovered  Retained
-    1        2026-03-01T00:00:00Z  2026-03-04T00:00:00Z       1  60,000,000,000,000,010.00  60,000,000,000,000,000.00     10.00
-    Outside                                                   0                       0.00                       0.00      0.00
-    Total                                                     1  60,000,000,000,000,010.00  60,000,000,000,000,000.00     10.00
-
-    Total loss                                60,000,000,000,000,010.00
-    Recovered                                 60,000,000,000,000,000.00
-    Retained                                                      10.00
-    Recovered by starting at the first shock  60,000,000,000,000,000.00
-    Gained by placing the windows                                  0.00
-    Unpaid over the annual limit                                   0.00
-    Reinstatement premium                     20,000,000,000,000,000.01
-
-    """
-  with_tool(() => {
-    expect run_command(options, input: input) == CommandResult { stdout: expected }
-  })
-}
-
-test "a wrong count of reinstatements or a wrong premium is named" with scenarios {
-  with_tool(() => {
-    for count in ["-1", "1001"] {
-      expect run_command("in {small_layer} --reinstatements {count}")
-        == refusal(2, "--reinstatements must be 0 to 1000 (see --help)")
-    }
-
-    expect run_command("in {small_layer} --premium 0")
-      == refusal(2, "--premium needs --reinstatements (see --help)")
-    expect run_command("in {small_layer} --reinstatements 1 --premium 50.01")
-      == refusal(2, "--premium can't exceed the ceiling (see --help)")
-    expect run_command("in {small_layer} --reinstatements 0 --premium 50").exit_code == 0
-  })
-}
-
 test "simulated years are listed in rising order, and then their mean and tail" with scenarios {
   options = "{small_layer} --years 25 --reinstatements 1 --premium 3.33"
   input = """
@@ -502,225 +385,6 @@ test "a bad year or a missing column exits with 1, and a wrong count of years wi
     for count in ["0", "10000001"] {
       expect run_command("{small_layer} --years {count}", input: input)
         == refusal(2, "--years must be 1 to 10000000 (see --help)")
-    }
-  })
-}
-
-test "a partly placed layer recovers its share, and the rest is retained" with scenarios {
-  options = "--hours 72 --deductible 10000000.00 --ceiling 50000000.00 --share 62.5"
-  input = """
-    time,region,loss
-    2026-03-01T00:00:00Z,North,2000000.00
-    2026-03-03T12:00:00Z,North,30000000.00
-    2026-03-04T12:00:00Z,North,24000000.00
-    2026-03-11T12:00:00Z,North,80000000.00
-    2026-03-01T12:00:00Z,Lake,14000000.00
-    """
-  expected = """
-    Terms: windows of 72 hours, deductible 10,000,000.00, ceiling 50,000,000.00, share 62.50%
-
-    Region: North
-    Event    Opens                 Closes                Shocks            Loss      Recovered       Retained
-    1        2026-03-03T12:00:00Z  2026-03-06T12:00:00Z       2   54,000,000.00  27,500,000.00  26,500,000.00
-    2        2026-03-11T12:00:00Z  2026-03-14T12:00:00Z       1   80,000,000.00  31,250,000.00  48,750,000.00
-    Outside                                                   1    2,000,000.00           0.00   2,000,000.00
-    Total                                                     4  136,000,000.00  58,750,000.00  77,250,000.00
-
-    Left outside  Time                          Loss
-    line 2        2026-03-01T00:00:00Z  2,000,000.00
-
-    Region: Lake
-    Event    Opens                 Closes                Shocks           Loss     Recovered       Retained
-    1        2026-03-01T12:00:00Z  2026-03-04T12:00:00Z       1  14,000,000.00  2,500,000.00  11,500,000.00
-    Outside                                                   0           0.00          0.00           0.00
-    Total                                                     1  14,000,000.00  2,500,000.00  11,500,000.00
-
-    Total loss                                150,000,000.00
-    Recovered                                  61,250,000.00
-    Retained                                   88,750,000.00
-    Recovered by starting at the first shock   56,250,000.00
-    Gained by placing the windows               5,000,000.00
-
-    """
-  with_tool(() => {
-    expect run_command(options, input: input) == CommandResult { stdout: expected }
-  })
-}
-
-test "the JSON's terms end in the share, and short windows are placed as before" with scenarios {
-  options = "{small_layer} --allow-short --json --share 95"
-  input = """
-    time,region,loss
-    2026-03-01T00:00:00Z,North,70.00
-    2026-03-01T02:00:00Z,North,40.00
-    2026-03-09T10:00:00Z,North,5.00
-    """
-  pieces = [
-    `{"terms":{"hours":72,"deductible_cents":1000,"ceiling_cents":5000,"allow_short":true,`,
-    `"share_basis_points":9500},"loss_cents":11500,"recovered_cents":7600,"retained_cents":3900,`,
-    `"simple_recovery_cents":4750,`,
-    `"regions":[{"name":"North","loss_cents":11500,"recovered_cents":7600,"retained_cents":3900,`,
-    `"simple_recovery_cents":4750,`,
-    `"events":[{"opens":"2026-03-01T00:00:00.000Z","closes":"2026-03-01T02:00:00.000Z",`,
-    `"loss_cents":7000,"recovered_cents":4750,"retained_cents":2250,`,
-    `"shocks":[{"line":2,"time":"2026-03-01T00:00:00.000Z","loss_cents":7000}]},`,
-    `{"opens":"2026-03-01T02:00:00.000Z","closes":"2026-03-04T02:00:00.000Z","loss_cents":4000,`,
-    `"recovered_cents":2850,"retained_cents":1150,`,
-    `"shocks":[{"line":3,"time":"2026-03-01T02:00:00.000Z","loss_cents":4000}]}],`,
-    `"outside":[{"line":4,"time":"2026-03-09T10:00:00.000Z","loss_cents":500}]}]}`,
-  ]
-  with_tool(() => {
-    expect run_command(options, input: input) == CommandResult { stdout: pieces.join("") + "\n" }
-  })
-}
-
-test "the annual limit and the premium are at the share" with scenarios {
-  options = "{small_layer} --reinstatements 1 --premium 6.00 --share 40"
-  input = """
-    time,region,loss
-    2026-03-01T00:00:00Z,South,40.00
-    2026-03-03T00:00:00Z,North,90.00
-    2026-03-07T08:00:00Z,South,70.00
-    2026-03-13T14:00:00Z,North,20.00
-    """
-  expected = """
-    Terms: windows of 72 hours, deductible 10.00, ceiling 50.00, 1 reinstatement, premium 6.00, share 40.00%
-
-    Region: South
-    Event    Opens                 Closes                Shocks    Loss  Recovered  Retained
-    1        2026-03-01T00:00:00Z  2026-03-04T00:00:00Z       1   40.00      12.00     28.00
-    2        2026-03-07T08:00:00Z  2026-03-10T08:00:00Z       1   70.00       8.00     62.00
-    Outside                                                   0    0.00       0.00      0.00
-    Total                                                     2  110.00      20.00     90.00
-
-    Region: North
-    Event    Opens                 Closes                Shocks    Loss  Recovered  Retained
-    1        2026-03-03T00:00:00Z  2026-03-06T00:00:00Z       1   90.00      20.00     70.00
-    2        2026-03-13T14:00:00Z  2026-03-16T14:00:00Z       1   20.00       0.00     20.00
-    Outside                                                   0    0.00       0.00      0.00
-    Total                                                     2  110.00      20.00     90.00
-
-    Total loss                                220.00
-    Recovered                                  40.00
-    Retained                                  180.00
-    Recovered by starting at the first shock   40.00
-    Gained by placing the windows               0.00
-    Unpaid over the annual limit               16.00
-    Reinstatement premium                       2.40
-
-    """
-  with_tool(() => {
-    expect run_command(options, input: input) == CommandResult { stdout: expected }
-  })
-}
-
-test "the years, their mean and their tail are at the share" with scenarios {
-  options = "{small_layer} --years 10 --reinstatements 1 --premium 3.33 --share 75"
-  input = """
-    year,time,region,loss
-    2,2026-03-01T00:00:00Z,North,90.00
-    2,2026-03-07T08:00:00Z,North,90.00
-    2,2026-03-01T00:00:00Z,South,90.00
-    7,2026-03-01T00:00:00Z,North,24.00
-    9,2026-03-01T00:00:00Z,South,8.00
-    """
-  expected = """
-    Terms: windows of 72 hours, deductible 10.00, ceiling 50.00, 1 reinstatement, premium 3.33, share 75.00%
-
-    Year  Shocks  Events    Loss  Recovered  Retained  Premium
-    2          3       3  270.00      75.00    195.00     2.50
-    7          1       1   24.00      10.50     13.50     0.70
-    9          1       0    8.00       0.00      8.00     0.00
-
-    Over 10 years    Loss  Recovered  Retained  Premium
-    Mean            30.20       8.55     21.65     0.32
-    1 in 10        270.00      75.00    195.00     2.50
-
-    Total loss                                302.00
-    Recovered                                  85.50
-    Retained                                  216.50
-    Recovered by starting at the first shock   85.50
-    Gained by placing the windows               0.00
-    Unpaid over the annual limit               37.50
-    Reinstatement premium                       3.20
-
-    """
-  with_tool(() => {
-    expect run_command(options, input: input) == CommandResult { stdout: expected }
-  })
-}
-
-test "a share of 100 is shown, and changes no figure" with scenarios {
-  options = "{small_layer} --reinstatements 0 --json --share 100"
-  input = """
-    time,region,loss
-    2026-03-01T00:00:00Z,North,30.01
-    2026-03-07T08:00:00Z,North,90.00
-    """
-  pieces = [
-    `{"terms":{"hours":72,"deductible_cents":1000,"ceiling_cents":5000,"allow_short":false,`,
-    `"reinstatements":0,"premium_cents":0,"share_basis_points":10000},"loss_cents":12001,`,
-    `"recovered_cents":5000,"retained_cents":7001,"simple_recovery_cents":5000,`,
-    `"over_limit_cents":2001,"reinstatement_premium_cents":0,`,
-    `"regions":[{"name":"North","loss_cents":12001,"recovered_cents":5000,"retained_cents":7001,`,
-    `"simple_recovery_cents":5000,`,
-    `"events":[{"opens":"2026-03-01T00:00:00.000Z","closes":"2026-03-04T00:00:00.000Z",`,
-    `"loss_cents":3001,"recovered_cents":2001,"retained_cents":1000,`,
-    `"shocks":[{"line":2,"time":"2026-03-01T00:00:00.000Z","loss_cents":3001}]},`,
-    `{"opens":"2026-03-07T08:00:00.000Z","closes":"2026-03-10T08:00:00.000Z","loss_cents":9000,`,
-    `"recovered_cents":2999,"retained_cents":6001,`,
-    `"shocks":[{"line":3,"time":"2026-03-07T08:00:00.000Z","loss_cents":9000}]}],`,
-    `"outside":[]}]}`,
-  ]
-  with_tool(() => {
-    expect run_command(options, input: input) == CommandResult { stdout: pieces.join("") + "\n" }
-  })
-}
-
-test "the largest amounts still work at a share" with scenarios {
-  options = "--hours 72 --deductible 0.00 --ceiling 92233720368547758.06 --reinstatements 1000 --premium 92233720368547758.06 --share 50"
-  input = """
-    time,region,loss
-    2026-03-01T00:00:00Z,North,92233720368547758.06
-    """
-  expected = """
-    Terms: windows of 72 hours, deductible 0.00, ceiling 92,233,720,368,547,758.06, 1,000 reinstatements, premium 92,233,720,368,547,758.06, share 50.00%
-
-    Region: North
-    Event    Opens                 Closes                Shocks                       Loss                  Recovered                   Retained
-    1        2026-03-01T00:00:00Z  2026-03-04T00:00:00Z       1  92,233,720,368,547,758.06  46,116,860,184,273,879.03  46,116,860,184,273,879.03
-    Outside                                                   0                       0.00                       0.00                       0.00
-    Total                                                     1  92,233,720,368,547,758.06  46,116,860,184,273,879.03  46,116,860,184,273,879.03
-
-    Total loss                                92,233,720,368,547,758.06
-    Recovered                                 46,116,860,184,273,879.03
-    Retained                                  46,116,860,184,273,879.03
-    Recovered by starting at the first shock  46,116,860,184,273,879.03
-    Gained by placing the windows                                  0.00
-    Unpaid over the annual limit                                   0.00
-    Reinstatement premium                     46,116,860,184,273,879.03
-
-    """
-  with_tool(() => {
-    expect run_command(options, input: input) == CommandResult { stdout: expected }
-  })
-}
-
-test "a share is read by its value, and any other is named" with scenarios {
-  header = "time,region,loss\n"
-  rule = "a number from 0.01 to 100, with at most 2 decimal places and no percent sign"
-  accepted = [("0.01", "0.01"), ("7.05", "7.05"), ("62.500", "62.50"), ("1e2", "100.00")]
-  with_tool(() => {
-    for (text, shown) in accepted {
-      expect run_command("{small_layer} --share {text}", input: header).stdout
-        .contains("ceiling 50.00, share {shown}%\n")
-    }
-
-    for text in [
-      "0", "100.01", "-5", "0.001", "62.505", "62.5%", "62,5", "half", "NaN", "1e99", "",
-    ] {
-      expect run_command("in {small_layer} --share={text}")
-        == refusal(2, "--share has to be {rule} (see --help)")
     }
   })
 }
@@ -1002,8 +666,6 @@ fn Case.shocks(self) -> List<Shock> {
     Shock { line: at + 2, time: moment, region: row.name.title, loss: row.loss * @unit.cents }
   })
 }
-
-fn amount(cents: Int) -> Text { "{cents / 100}.{(cents % 100).zero_pad(2)}" }
 
 // Returns the header, and then a line for each row.
 fn Case.lines(self) -> List<Text> {

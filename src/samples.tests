@@ -51,3 +51,6 @@ pub fn in_years(take shocks: List<Shock>, years: [Int]) -> List<Shock> {
 
   shocks
 }
+
+// Writes an amount as a user would, without the code that reads or prints one.
+pub fn amount(cents: Int) -> Text { "{cents / 100}.{(cents % 100).zero_pad(2)}" }

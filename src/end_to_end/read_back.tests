@@ -1,10 +1,10 @@
 // Reads both reports back, as a user's program would. It shares no code with what prints them.
 import json
 import time
-import ./annual { Account, Totals }
-import ./contract { BasisPoints, Reinstatements, Shock, Terms, Window }
-import ./settlement { Amounts, Event, Region }
-import ./simulation { ReturnPeriod, SettledYear, Simulation, Statistic }
+import ../annual { Account, Totals }
+import ../contract { BasisPoints, Reinstatements, Shock, Terms, Window }
+import ../settlement { Amounts, Event, Region }
+import ../simulation { ReturnPeriod, SettledYear, Simulation, Statistic }
 
 fn member(tree: json.Tree, name: Str) -> json.Tree {
   tree.get(name) else panic("a member is missing")
