@@ -1,15 +1,8 @@
 // These tests run the real main on a simulated machine.
-import random
-import time
-import unicode
 import server/scenarios { CommandResult, run_command, start_command, write_file }
-import ./annual { Account }
-import ./contract { Shock }
 import ./end_to_end/amounts { bad_loss, too_large }
-import ./end_to_end/read_back { Figures, TextReport, TextYear, TextYears }
-import ./samples { FewReinstatements, FewYears, Hour, SmallHours, SmallLoss, amount, in_years }
-import ./settlement { Amounts }
-import ./simulation { Statistic }
+import ./end_to_end/cases { Case }
+import ./end_to_end/read_back
 
 const sequence: [u8] = embed "../examples/sequence.csv"
 const sequence_report: [u8] = embed "../examples/sequence.txt"
@@ -580,164 +573,6 @@ test "a reader that goes away ends the tool with 141" with scenarios {
   })
 }
 
-table Name     | title: Str      | cell: Str {
-  plain        | "North Coast"   | "North Coast"
-  quoted       | `Ōtaki, "East"` | `"Ōtaki, ""East"""`
-  like_a_label | "Total"         | "Total"
-  turkish      | "Elazığ"        | "Elazığ"
-}
-
-// A drawn case spans 20 hours and 2 microseconds, so the last era reaches the end of the year 9999.
-table Era      | start: Str {
-  recent       | "2028-02-28T17:30:00Z"
-  around_epoch | "1969-12-31T17:00:00Z"
-  first        | "0000-01-01T00:00:00Z"
-  last         | "9999-12-31T03:59:59.999997Z"
-}
-
-// Thirty rows of the largest loss in huge units nearly reach the limit on the total.
-table Unit | cents: Int {
-  cent     | 1
-  large    | 123_456_789
-  huge     | 25_620_477_880_152_155
-}
-
-// These put a shock just before, on or just after a window's edge.
-type Micros = Int where 0 <= it <= 2
-
-data Row { name: Name, hour: Hour, micros: Micros, loss: SmallLoss, zone: time.Offset }
-type Rows = List<Row> where it.size <= 30
-
-data Case {
-  rows: Rows,
-  era: Era,
-  unit: Unit,
-  hours: SmallHours,
-  deductible: SmallLoss,
-  ceiling: SmallLoss,
-  allows_short: Bool,
-  reinstatements: FewReinstatements?,
-  premium: SmallLoss,
-  share: BasisPoints?,
-}
-
-fn Case.terms(self) -> Terms {
-  terms = Terms {
-    hours: @hours,
-    deductible: @deductible * @unit.cents,
-    ceiling: @ceiling * @unit.cents,
-    allows_short: @allows_short,
-    share: @share,
-  }
-
-  count = @reinstatements else return terms
-  Terms { ..terms, reinstatements: count, premium: min(@premium, @ceiling) * @unit.cents }
-}
-
-fn Case.shocks(self) -> List<Shock> {
-  start = time.parse(@era.start) else panic("each era starts at a valid time")
-  List.filled_by(@rows.size, at => {
-    row = @rows[at]
-    moment = start + row.hour * 1h + row.micros * 1us
-    Shock { line: at + 2, time: moment, region: row.name.title, loss: row.loss * @unit.cents }
-  })
-}
-
-// Returns the header, and then a line for each row.
-fn Case.lines(self) -> List<Text> {
-  var lines: List<Text> = ["time,region,loss"]
-  for at, shock in @shocks() {
-    local_time = time.Timestamp.of(shock.time).format_with_offset(@rows[at].zone)
-    lines.push("{local_time},{@rows[at].name.cell},{amount(shock.loss)}")
-  }
-
-  lines
-}
-
-// Runs the tool on this case, and returns what it printed.
-fn Case.report(self, as_json: Bool = false) -> Text { @report_on(@lines(), as_json) }
-
-// Runs the tool on these lines, with this case's terms.
-fn Case.report_on(self, lines: [Text], as_json: Bool, year_count: Year? = none) -> Text {
-  terms = @terms()
-  var options =
-    "--hours {@hours} --deductible {amount(terms.deductible)} --ceiling {amount(terms.ceiling)}"
-  if @allows_short { options.add(" --allow-short") }
-  if terms.reinstatements is some(count) {
-    options.add(" --reinstatements {count} --premium {amount(terms.premium)}")
-  }
-
-  if @share is some(share) { options.add(" --share {amount(share)}") }
-  if year_count is some(count) { options.add(" --years {count}") }
-  if as_json { options.add(" --json") }
-
-  outcome = run_command(options, input: lines.join("\n") + "\n")
-  expect outcome.exit_code == 0 and outcome.stderr == ""
-  outcome.stdout
-}
-
-test "the JSON report is the settlement of the rows and terms that were given" (drawn: Case)
-    with scenarios {
-  with_tool(() => {
-    expected = read_back.as_reported(annual.settle(drawn.shocks(), drawn.terms()))
-    expect read_back.from_json(drawn.report(as_json: true)) == (expected, drawn.terms())
-  })
-}
-
-fn sum_of(rows: [Figures]) -> Figures {
-  amounts = Amounts {
-    loss: rows.sum(row => row.amounts.loss),
-    recovered: rows.sum(row => row.amounts.recovered),
-    retained: rows.sum(row => row.amounts.retained),
-  }
-
-  Figures { shock_count: rows.sum(row => row.shock_count), amounts }
-}
-
-test "the text report's rows add up to its totals" (drawn: Case) with scenarios {
-  with_tool(() => {
-    report = read_back.from_text(drawn.report())
-    for region in report.regions {
-      rows = region.events.map(event => event.1) + [region.outside]
-      expect rows.all(row => row.amounts.recovered + row.amounts.retained == row.amounts.loss)
-      expect sum_of(rows) == region.total
-
-      loss = region.left_outside.sum(shock => shock.loss)
-      expect region.outside.amounts == Amounts { loss, recovered: 0, retained: loss }
-      expect region.outside.shock_count == region.left_outside.size
-    }
-
-    expect sum_of(report.regions.map(region => region.total))
-      == Figures { shock_count: drawn.rows.size, amounts: report.totals.amounts }
-    expect report.totals.amounts.loss == drawn.shocks().sum(shock => shock.loss)
-  })
-}
-
-test "the text report agrees with the JSON" (drawn: Case) with scenarios {
-  with_tool(() => {
-    report = read_back.from_text(drawn.report())
-    (settled, terms) = read_back.from_json(drawn.report(as_json: true))
-    expect report.terms == terms
-    expect report.totals == settled.totals
-    expect report.regions.map(region => region.name) == settled.regions.map(region => region.name)
-    for at, region in settled.regions {
-      shown = report.regions[at]
-      expect shown.left_outside == region.outside and shown.total.amounts == region.amounts
-      expect shown.events == region.events.map(event => {
-        (event.window, Figures { shock_count: event.shocks.size, amounts: event.amounts })
-      })
-    }
-  })
-}
-
-test "the zones that times are written in change nothing in either report" (
-  drawn: Case,
-  as_json: Bool,
-) with scenarios {
-  in_utc = Case { ..drawn, rows: drawn.rows.map(row => Row { ..row, zone: 0 }) }
-  with_tool(() => { expect drawn.report(as_json) == in_utc.report(as_json) })
-}
-
 test "a window is 72 real hours long when the clocks go forward" with scenarios {
   input = """
     time,region,loss
@@ -752,88 +587,6 @@ test "a window is 72 real hours long when the clocks go forward" with scenarios 
   })
 }
 
-// Leaves out what follows the input's order: line numbers, and the order of the regions and of the
-// shocks at one instant. It leaves out each shock's year too.
-fn without_order(take settled: Account) -> Account {
-  settled.regions.sort_by(region => region.name[..])
-  for edit region in settled.regions {
-    region.outside = unnumbered(region.outside)
-    for edit event in region.events { event.shocks = unnumbered(event.shocks) }
-  }
-
-  settled
-}
-
-fn unnumbered(shocks: [Shock]) -> List<Shock> {
-  shocks
-    .map(shock => Shock { ..shock, line: 0, year: 1 })
-    .sorted_by(shock => (shock.time, shock.loss))
-}
-
-test "the same rows in another order give the same events" (drawn: Case, seed: Int) with scenarios {
-  var rows: List<Row> = drawn.rows, rng = random.new(seed)
-  rng.shuffle(edit rows)
-  with_tool(() => {
-    (as_drawn, _) = read_back.from_json(drawn.report(as_json: true))
-    (shuffled, _) = read_back.from_json(Case { ..drawn, rows }.report(as_json: true))
-    expect without_order(shuffled) == without_order(as_drawn)
-  })
-}
-
-fn in_capitals(take settled: Account) -> Account {
-  for edit region in settled.regions {
-    region.name = unicode.upper(region.name)
-    for edit shock in region.outside { shock.region = region.name }
-    for edit event in region.events {
-      for edit shock in event.shocks { shock.region = region.name }
-    }
-  }
-
-  settled
-}
-
-// The proof about order doesn't reach this, since another first row gives a region another name.
-test "shuffled rows, with some in capitals, give the same events" (drawn: Case, seed: Int)
-    with scenarios {
-  var lines = drawn.lines(), rng = random.new(seed)
-  rng.shuffle(edit lines[1..])
-  for edit line in lines {
-    if rng.below(2) == 0 { line = unicode.upper(line) }
-  }
-
-  with_tool(() => {
-    (as_drawn, _) = read_back.from_json(drawn.report(as_json: true))
-    (mixed, _) = read_back.from_json(drawn.report_on(lines, as_json: true))
-    expect without_order(in_capitals(mixed)) == without_order(in_capitals(as_drawn))
-  })
-}
-
-// Leaves out the shocks that lost nothing, and the regions that have no others.
-fn without_lossless(take settled: Account) -> Account {
-  for edit region in settled.regions {
-    region.outside.retain(shock => shock.loss > 0)
-    for edit event in region.events { event.shocks.retain(shock => shock.loss > 0) }
-  }
-
-  settled.regions.retain(region => not region.events.is_empty() or not region.outside.is_empty())
-  settled
-}
-
-test "rows with no loss change no window and no amount" (drawn: Case, seed: Int) with scenarios {
-  var rows: List<Row> = drawn.rows, rng = random.new(seed)
-  for edit row in rows {
-    if rng.below(2) == 0 { row.loss = 0 }
-  }
-
-  with_tool(() => {
-    (mixed, _) = read_back.from_json(Case { ..drawn, rows }.report(as_json: true))
-    (losses_only, _) = read_back.from_json(
-      Case { ..drawn, rows: rows.filter(row => row.loss > 0) }.report(as_json: true)
-    )
-    expect without_order(without_lossless(mixed)) == without_order(losses_only)
-  })
-}
-
 test "a row with no loss still sets the order and the spelling of the regions" with scenarios {
   input = """
     time,region,loss
@@ -844,87 +597,6 @@ test "a row with no loss still sets the order and the spelling of the regions" w
   with_tool(() => {
     report = read_back.from_text(run_command(small_layer, input: input).stdout)
     expect report.regions.map(region => region.name) == ["WEST", "East"]
-  })
-}
-
-// Spreads rows over at most four years, so that they often share one.
-fn draw_years(row_count: Int, year_count: Year, seed: Int) -> List<Year> {
-  var rng = random.new(seed)
-  List.filled_by(row_count, _ => year_count - rng.below(min(year_count, 4)))
-}
-
-// Puts the column year first. It's in capitals, as any cell of the header may be.
-fn with_years(lines: [Text], years: [Year]) -> List<Text> {
-  List.filled_by(lines.size, at => if at == 0 {
-    "YEAR,{lines[0]}"
-  } else {
-    "{years[at - 1]},{lines[at]}"
-  })
-}
-
-test "both reports of simulated years show the calculation, and the years add up" (
-  drawn: Case,
-  year_count: FewYears,
-  seed: Int,
-) with scenarios {
-  years = draw_years(drawn.rows.size, year_count, seed)
-  lines = with_years(drawn.lines(), years)
-  shocks = in_years(drawn.shocks(), years)
-  terms = drawn.terms()
-  var expected = simulation.settle(shocks, terms, year_count)
-  for edit settled in expected.years { settled.account = read_back.as_reported(settled.account) }
-
-  listed = expected.years.map(settled => {
-    Amounts { loss, recovered, retained } = settled.account.totals.amounts
-    TextYear {
-      year: settled.year,
-      shock_count: years.count(year => year == settled.year),
-      event_count: settled.account.regions.flat_map(region => region.events).size,
-      shown: Statistic { loss, recovered, retained, premium: settled.account.totals.premium },
-    }
-  })
-
-  totals = expected.totals
-  expect listed.sum(row => row.shown.loss) == totals.amounts.loss
-  expect listed.sum(row => row.shown.recovered) == totals.amounts.recovered
-  expect listed.sum(row => row.shown.retained) == totals.amounts.retained
-  expect listed.sum(row => row.shown.premium) == totals.premium
-  with_tool(() => {
-    expect read_back.years_from_json(drawn.report_on(lines, true, year_count)) == (expected, terms)
-    expect read_back.years_from_text(drawn.report_on(lines, false, year_count)) == TextYears {
-      terms,
-      years: listed,
-      year_count,
-      mean: expected.mean,
-      return_periods: expected.return_periods,
-      totals,
-    }
-  })
-}
-
-// The proof about years doesn't reach this, since another year's row can spell a region's name.
-test "each year is settled as its rows would be alone, however other years spell a region" (
-  drawn: Case,
-  year_count: Year,
-  seed: Int,
-) with scenarios {
-  years = draw_years(drawn.rows.size, year_count, seed)
-  var lines = with_years(drawn.lines(), years)
-  for at, year in years {
-    if year % 2 == 0 { lines[at + 1] = unicode.upper(lines[at + 1]) }
-  }
-
-  with_tool(() => {
-    (simulated, _) = read_back.years_from_json(drawn.report_on(lines, true, year_count))
-    expect simulated.years.map(settled => settled.year) == Set.of(years).keys().sorted()
-    for settled in simulated.years {
-      own = [lines[0]] + lines.filter(line => line.starts_with("{settled.year},"))
-      (alone, _) = read_back.from_json(drawn.report_on(own, as_json: true))
-      together = in_capitals(settled.account)
-      expect together.regions.map(region => region.name)
-        == in_capitals(alone).regions.map(region => region.name)
-      expect without_order(together) == without_order(in_capitals(alone))
-    }
   })
 }
 
