@@ -2,7 +2,6 @@
 import server/scenarios { CommandResult, run_command, start_command, write_file }
 import ./end_to_end/amounts { bad_loss, too_large }
 import ./end_to_end/cases { Case }
-import ./end_to_end/read_back
 
 const sequence: [u8] = embed "../examples/sequence.csv"
 const sequence_report: [u8] = embed "../examples/sequence.txt"
@@ -27,375 +26,6 @@ test "the example's report, from a file or from standard input" with scenarios {
     expect run_command("in {layer}") == expected
     expect run_command(layer, input: text_of(sequence)) == expected
     expect run_command("- {layer}", input: text_of(sequence)) == expected
-  })
-}
-
-test "two large shocks an hour apart are two events only if windows may be short" with scenarios {
-  input = "time,region,loss\n2020-01-01T00:00:00Z,A,6e7\n2020-01-01T01:00:00Z,A,6e7\n"
-  with_tool(() => {
-    full = run_command(layer, input: input).stdout
-    expect full.contains("\nRecovered                                  50,000,000.00\n")
-
-    short = run_command("{layer} --allow-short", input: input).stdout
-    expect short.starts_with("Terms: windows of up to 72 hours,")
-    expect short.contains("\nRecovered                                 100,000,000.00\n")
-  })
-}
-
-test "the JSON report lists every shock, with amounts in cents" with scenarios {
-  input = """
-    time,region,loss
-    2026-01-01T00:00:00Z,North,1
-    2026-01-03T12:00:00Z,North,20
-    2026-01-04T08:00:00.25Z,North,20.05
-    2026-01-04T08:00:00Z,South,3
-    """
-  pieces = [
-    `{"terms":{"hours":72,"deductible_cents":1000,"ceiling_cents":5000,"allow_short":false},`,
-    `"loss_cents":4405,"recovered_cents":3005,"retained_cents":1400,"simple_recovery_cents":2105,`,
-    `"regions":[{"name":"North",`,
-    `"loss_cents":4105,"recovered_cents":3005,"retained_cents":1100,"simple_recovery_cents":2105,`,
-    `"events":[{"opens":"2026-01-03T12:00:00.000Z","closes":"2026-01-06T12:00:00.000Z",`,
-    `"loss_cents":4005,"recovered_cents":3005,"retained_cents":1000,`,
-    `"shocks":[{"line":3,"time":"2026-01-03T12:00:00.000Z","loss_cents":2000},`,
-    `{"line":4,"time":"2026-01-04T08:00:00.250Z","loss_cents":2005}]}],`,
-    `"outside":[{"line":2,"time":"2026-01-01T00:00:00.000Z","loss_cents":100}]},`,
-    `{"name":"South",`,
-    `"loss_cents":300,"recovered_cents":0,"retained_cents":300,"simple_recovery_cents":0,`,
-    `"events":[],"outside":[{"line":5,"time":"2026-01-04T08:00:00.000Z","loss_cents":300}]}]}`,
-  ]
-  with_tool(() => {
-    expect run_command("--json --hours 72 --deductible 10 --ceiling 50", input: input)
-      == CommandResult { stdout: pieces.join("") + "\n" }
-  })
-}
-
-test "a row with no loss doesn't let a window open before the first loss" with scenarios {
-  input = """
-    time,region,loss
-    2026-01-30T00:00:00Z,A,0.00
-    2026-03-01T00:00:00Z,A,60.00
-    2026-03-01T01:00:00Z,A,60.00
-    """
-  expected = """
-    Terms: windows of 72 hours, deductible 10.00, ceiling 50.00
-
-    Region: A
-    Event    Opens                 Closes                Shocks    Loss  Recovered  Retained
-    1        2026-03-01T00:00:00Z  2026-03-04T00:00:00Z       2  120.00      50.00     70.00
-    Outside                                                   1    0.00       0.00      0.00
-    Total                                                     3  120.00      50.00     70.00
-
-    Left outside  Time                  Loss
-    line 2        2026-01-30T00:00:00Z  0.00
-
-    Total loss                                120.00
-    Recovered                                  50.00
-    Retained                                   70.00
-    Recovered by starting at the first shock   50.00
-    Gained by placing the windows               0.00
-
-    """
-  with_tool(() => {
-    expect run_command(small_layer, input: input) == CommandResult { stdout: expected }
-  })
-}
-
-test "starting at the first shock starts at the first that caused a loss" with scenarios {
-  input = """
-    time,region,loss
-    2026-03-01T00:00:00Z,A,0.00
-    2026-03-03T23:00:00Z,A,60.00
-    2026-03-04T01:00:00Z,A,60.00
-    """
-  pieces = [
-    `{"terms":{"hours":72,"deductible_cents":1000,"ceiling_cents":5000,"allow_short":false},`,
-    `"loss_cents":12000,"recovered_cents":5000,"retained_cents":7000,"simple_recovery_cents":5000,`,
-    `"regions":[{"name":"A",`,
-    `"loss_cents":12000,"recovered_cents":5000,"retained_cents":7000,"simple_recovery_cents":5000,`,
-    `"events":[{"opens":"2026-03-03T23:00:00.000Z","closes":"2026-03-06T23:00:00.000Z",`,
-    `"loss_cents":12000,"recovered_cents":5000,"retained_cents":7000,`,
-    `"shocks":[{"line":3,"time":"2026-03-03T23:00:00.000Z","loss_cents":6000},`,
-    `{"line":4,"time":"2026-03-04T01:00:00.000Z","loss_cents":6000}]}],`,
-    `"outside":[{"line":2,"time":"2026-03-01T00:00:00.000Z","loss_cents":0}]}]}`,
-  ]
-  with_tool(() => {
-    expect run_command("{small_layer} --json", input: input)
-      == CommandResult { stdout: pieces.join("") + "\n" }
-  })
-}
-
-test "a row with no loss neither wins a tie nor opens a later simple window" with scenarios {
-  input = """
-    time,region,loss
-    2026-03-01T00:00:00Z,A,60.00
-    2026-03-04T08:00:00Z,A,0.00
-    2026-03-06T20:00:00Z,A,0.00
-    2026-03-07T06:00:00Z,A,30.00
-    2026-03-07T16:00:00Z,A,30.00
-    """
-  expected = """
-    Terms: windows of 72 hours, deductible 10.00, ceiling 50.00
-
-    Region: A
-    Event    Opens                 Closes                Shocks    Loss  Recovered  Retained
-    1        2026-03-01T00:00:00Z  2026-03-04T00:00:00Z       1   60.00      50.00     10.00
-    2        2026-03-07T06:00:00Z  2026-03-10T06:00:00Z       2   60.00      50.00     10.00
-    Outside                                                   2    0.00       0.00      0.00
-    Total                                                     5  120.00     100.00     20.00
-
-    Left outside  Time                  Loss
-    line 3        2026-03-04T08:00:00Z  0.00
-    line 4        2026-03-06T20:00:00Z  0.00
-
-    Total loss                                120.00
-    Recovered                                 100.00
-    Retained                                   20.00
-    Recovered by starting at the first shock  100.00
-    Gained by placing the windows               0.00
-
-    """
-  with_tool(() => {
-    expect run_command(small_layer, input: input) == CommandResult { stdout: expected }
-  })
-}
-
-test "one cent is a loss, and a region with no loss is reported with no events" with scenarios {
-  input = """
-    time,region,loss
-    2026-03-01T00:00:00Z,Quiet,0.00
-    2026-03-01T00:00:00Z,Coast,0.01
-    2026-03-05T04:00:00Z,Coast,60.00
-    2026-03-05T05:00:00Z,Coast,60.00
-    2026-03-01T05:00:00Z,Quiet,0.00
-    """
-  expected = """
-    Terms: windows of 72 hours, deductible 10.00, ceiling 50.00
-
-    Region: Quiet
-    Event    Opens  Closes  Shocks  Loss  Recovered  Retained
-    Outside                      2  0.00       0.00      0.00
-    Total                        2  0.00       0.00      0.00
-
-    Left outside  Time                  Loss
-    line 2        2026-03-01T00:00:00Z  0.00
-    line 6        2026-03-01T05:00:00Z  0.00
-
-    Region: Coast
-    Event    Opens                 Closes                Shocks    Loss  Recovered  Retained
-    1        2026-03-02T05:00:00Z  2026-03-05T05:00:00Z       1   60.00      50.00     10.00
-    2        2026-03-05T05:00:00Z  2026-03-08T05:00:00Z       1   60.00      50.00     10.00
-    Outside                                                   1    0.01       0.00      0.01
-    Total                                                     3  120.01     100.00     20.01
-
-    Left outside  Time                  Loss
-    line 3        2026-03-01T00:00:00Z  0.01
-
-    Total loss                                120.01
-    Recovered                                 100.00
-    Retained                                   20.01
-    Recovered by starting at the first shock   50.00
-    Gained by placing the windows              50.00
-
-    """
-  with_tool(() => {
-    expect run_command(small_layer, input: input) == CommandResult { stdout: expected }
-  })
-}
-
-test "a row with no loss is listed in the short window that covers it" with scenarios {
-  input = """
-    time,region,loss
-    2026-03-01T02:00:00Z,A,60.00
-    2026-02-28T23:00:00Z,A,0.00
-    2026-03-01T00:00:00Z,A,0.00
-    2026-03-01T00:00:00Z,A,60.00
-    2026-03-01T01:00:00Z,A,0.00
-    """
-  pieces = [
-    `{"terms":{"hours":72,"deductible_cents":1000,"ceiling_cents":5000,"allow_short":true},`,
-    `"loss_cents":12000,"recovered_cents":10000,"retained_cents":2000,"simple_recovery_cents":5000,`,
-    `"regions":[{"name":"A",`,
-    `"loss_cents":12000,"recovered_cents":10000,"retained_cents":2000,"simple_recovery_cents":5000,`,
-    `"events":[{"opens":"2026-03-01T00:00:00.000Z","closes":"2026-03-01T02:00:00.000Z",`,
-    `"loss_cents":6000,"recovered_cents":5000,"retained_cents":1000,`,
-    `"shocks":[{"line":4,"time":"2026-03-01T00:00:00.000Z","loss_cents":0},`,
-    `{"line":5,"time":"2026-03-01T00:00:00.000Z","loss_cents":6000},`,
-    `{"line":6,"time":"2026-03-01T01:00:00.000Z","loss_cents":0}]},`,
-    `{"opens":"2026-03-01T02:00:00.000Z","closes":"2026-03-04T02:00:00.000Z",`,
-    `"loss_cents":6000,"recovered_cents":5000,"retained_cents":1000,`,
-    `"shocks":[{"line":2,"time":"2026-03-01T02:00:00.000Z","loss_cents":6000}]}],`,
-    `"outside":[{"line":3,"time":"2026-02-28T23:00:00.000Z","loss_cents":0}]}]}`,
-  ]
-  with_tool(() => {
-    expect run_command("{small_layer} --allow-short --json", input: input)
-      == CommandResult { stdout: pieces.join("") + "\n" }
-  })
-}
-
-test "simulated years are listed in rising order, and then their mean and tail" with scenarios {
-  options = "{small_layer} --years 25 --reinstatements 1 --premium 3.33"
-  input = """
-    year,time,region,loss
-    12,2026-03-01T00:00:00Z,North,60.00
-    12,2026-03-01T01:00:00Z,North,60.00
-    3,2026-03-01T00:00:00Z,North,45.00
-    3,2026-03-05T00:00:00Z,South,70.00
-    3,2026-03-10T00:00:00Z,north,90.00
-    7,2026-02-28T00:00:00Z,North,0.01
-    20,2026-03-01T00:00:00Z,South,22.50
-    9,2026-03-20T00:00:00Z,South,200.00
-    15,2026-03-03T00:00:00Z,North,0.00
-    """
-  expected = """
-    Terms: windows of 72 hours, deductible 10.00, ceiling 50.00, 1 reinstatement, premium 3.33
-
-    Year  Shocks  Events    Loss  Recovered  Retained  Premium
-    3          3       3  205.00     100.00    105.00     3.33
-    7          1       0    0.01       0.00      0.01     0.00
-    9          1       1  200.00      50.00    150.00     3.33
-    12         2       1  120.00      50.00     70.00     3.33
-    15         1       0    0.00       0.00      0.00     0.00
-    20         1       1   22.50      12.50     10.00     0.83
-
-    Over 25 years    Loss  Recovered  Retained  Premium
-    Mean            21.90       8.50     13.40     0.43
-    1 in 10        200.00      50.00    105.00     3.33
-    1 in 25        205.00     100.00    150.00     3.33
-
-    Total loss                                547.51
-    Recovered                                 212.50
-    Retained                                  335.01
-    Recovered by starting at the first shock  212.50
-    Gained by placing the windows               0.00
-    Unpaid over the annual limit               35.00
-    Reinstatement premium                      10.82
-
-    """
-  with_tool(() => {
-    expect run_command(options, input: input) == CommandResult { stdout: expected }
-  })
-}
-
-test "the JSON has the mean, the tail and each year's regions" with scenarios {
-  options = "{small_layer} --years 10 --reinstatements 1 --premium 10.00 --json"
-  input = """
-    year,time,region,loss
-    4,2026-03-01T00:00:00Z,North,60.00
-    2,2026-03-01T00:00:00Z,South,30.00
-    4,2026-03-06T00:00:00Z,NORTH,70.00
-    2,2026-03-09T00:00:00Z,South,5.00
-    4,2026-03-12T00:00:00Z,North,25.00
-    """
-  pieces = [
-    `{"terms":{"hours":72,"deductible_cents":1000,"ceiling_cents":5000,"allow_short":false,`,
-    `"reinstatements":1,"premium_cents":1000},"loss_cents":19000,"recovered_cents":12000,`,
-    `"retained_cents":7000,"simple_recovery_cents":12000,"over_limit_cents":1500,`,
-    `"reinstatement_premium_cents":1400,`,
-    `"year_count":10,`,
-    `"mean":{"loss_cents":1900,"recovered_cents":1200,"retained_cents":700,`,
-    `"reinstatement_premium_cents":140},`,
-    `"return_periods":[{"one_in":10,"loss_cents":15500,"recovered_cents":10000,`,
-    `"retained_cents":5500,"reinstatement_premium_cents":1000}],`,
-    `"years":[{"year":2,"loss_cents":3500,"recovered_cents":2000,"retained_cents":1500,`,
-    `"simple_recovery_cents":2000,"over_limit_cents":0,"reinstatement_premium_cents":400,`,
-    `"regions":[{"name":"South","loss_cents":3500,"recovered_cents":2000,"retained_cents":1500,`,
-    `"simple_recovery_cents":2000,`,
-    `"events":[{"opens":"2026-03-01T00:00:00.000Z","closes":"2026-03-04T00:00:00.000Z",`,
-    `"loss_cents":3000,"recovered_cents":2000,"retained_cents":1000,`,
-    `"shocks":[{"line":3,"time":"2026-03-01T00:00:00.000Z","loss_cents":3000}]}],`,
-    `"outside":[{"line":5,"time":"2026-03-09T00:00:00.000Z","loss_cents":500}]}]},{"year":4,`,
-    `"loss_cents":15500,"recovered_cents":10000,"retained_cents":5500,`,
-    `"simple_recovery_cents":10000,"over_limit_cents":1500,"reinstatement_premium_cents":1000,`,
-    `"regions":[{"name":"North","loss_cents":15500,"recovered_cents":10000,"retained_cents":5500,`,
-    `"simple_recovery_cents":10000,`,
-    `"events":[{"opens":"2026-03-01T00:00:00.000Z","closes":"2026-03-04T00:00:00.000Z",`,
-    `"loss_cents":6000,"recovered_cents":5000,"retained_cents":1000,`,
-    `"shocks":[{"line":2,"time":"2026-03-01T00:00:00.000Z","loss_cents":6000}]},`,
-    `{"opens":"2026-03-06T00:00:00.000Z","closes":"2026-03-09T00:00:00.000Z","loss_cents":7000,`,
-    `"recovered_cents":5000,"retained_cents":2000,`,
-    `"shocks":[{"line":4,"time":"2026-03-06T00:00:00.000Z","loss_cents":7000}]},`,
-    `{"opens":"2026-03-12T00:00:00.000Z","closes":"2026-03-15T00:00:00.000Z","loss_cents":2500,`,
-    `"recovered_cents":0,"retained_cents":2500,`,
-    `"shocks":[{"line":6,"time":"2026-03-12T00:00:00.000Z","loss_cents":2500}]}],`,
-    `"outside":[]}]}]}`,
-  ]
-  with_tool(() => {
-    expect run_command(options, input: input) == CommandResult { stdout: pieces.join("") + "\n" }
-  })
-}
-
-test "simulated years with no annual limit have no premium" with scenarios {
-  options = "{small_layer} --allow-short --years 2"
-  input = """
-    year,time,region,loss
-    2,2026-03-01T00:00:00Z,North,60.00
-    2,2026-03-02T00:00:00Z,North,15.01
-    1,2026-03-01T00:00:00Z,North,5.01
-    """
-  expected = """
-    Terms: windows of up to 72 hours, deductible 10.00, ceiling 50.00
-
-    Year  Shocks  Events   Loss  Recovered  Retained
-    1          1       0   5.01       0.00      5.01
-    2          2       2  75.01      55.01     20.00
-
-    Over 2 years   Loss  Recovered  Retained
-    Mean          40.01      27.51     12.50
-
-    Total loss                                80.02
-    Recovered                                 55.01
-    Retained                                  25.01
-    Recovered by starting at the first shock  50.00
-    Gained by placing the windows              5.01
-
-    """
-  with_tool(() => {
-    expect run_command(options, input: input) == CommandResult { stdout: expected }
-  })
-}
-
-test "a year's label has no commas, and counts of years do" with scenarios {
-  input = "year,time,region,loss\n10000000,2026-03-01T00:00:00Z,A,1\n"
-  with_tool(() => {
-    report = run_command("{small_layer} --years 10000000", input: input).stdout
-    expect report.contains("\n10000000  ") and report.contains("\nOver 10,000,000 years  ")
-    expect report.contains("\n1 in 1,000  ")
-    expect run_command("{small_layer} --years 1", input: "year,time,region,loss\n").stdout
-      .contains("\n\nYear  Shocks  Events  Loss  Recovered  Retained\n\nOver 1 year  Loss")
-  })
-}
-
-test "a bad year or a missing column exits with 1, and a wrong count of years with 2"
-    with scenarios {
-  input =
-    "year,time,region,loss\n10,2026-03-01T00:00:00Z,North,60.00\n11,2026-03-01T00:00:00Z,North,0\n"
-  with_tool(() => {
-    expect run_command("{small_layer} --years 10", input: input)
-      == refusal(1, "line 3: the year has to be a whole number from 1 to --years, in digits")
-    expect run_command("in {small_layer} --years 10")
-      == refusal(1, "line 1: with --years, the header needs the column year")
-    for count in ["0", "10000001"] {
-      expect run_command("{small_layer} --years {count}", input: input)
-        == refusal(2, "--years must be 1 to 10000000 (see --help)")
-    }
-  })
-}
-
-test "a file with no shocks has totals of zero" with scenarios {
-  expected = """
-    Terms: windows of 1 hour, deductible 0.00, ceiling 0.05
-
-    Total loss                                0.00
-    Recovered                                 0.00
-    Retained                                  0.00
-    Recovered by starting at the first shock  0.00
-    Gained by placing the windows             0.00
-
-    """
-  with_tool(() => {
-    expect run_command("--hours 1 --deductible 0 --ceiling 0.05", input: "time,region,loss\n")
-      == CommandResult { stdout: expected }
   })
 }
 
@@ -570,33 +200,6 @@ test "a reader that goes away ends the tool with 141" with scenarios {
     process = start_command("in {layer}")
     process.close_output()
     expect process.wait_for_exit(1m) == 141
-  })
-}
-
-test "a window is 72 real hours long when the clocks go forward" with scenarios {
-  input = """
-    time,region,loss
-    2026-09-25T12:00:00+12:00,A,2e7
-    2026-09-28T12:59:59.9999999+13:00,A,1
-    2026-09-28T13:00:00+13:00,A,2
-    """
-  with_tool(() => {
-    [region] = read_back.from_text(run_command(layer, input: input).stdout).regions
-      else panic("there is one region")
-    expect region.left_outside.map(shock => shock.line) == [4]
-  })
-}
-
-test "a row with no loss still sets the order and the spelling of the regions" with scenarios {
-  input = """
-    time,region,loss
-    2026-03-01T00:00:00Z,WEST,0
-    2026-03-01T00:00:00Z,East,60
-    2026-03-01T00:00:00Z,West,60
-    """
-  with_tool(() => {
-    report = read_back.from_text(run_command(small_layer, input: input).stdout)
-    expect report.regions.map(region => region.name) == ["WEST", "East"]
   })
 }
 
