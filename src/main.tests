@@ -28,9 +28,28 @@ test "the example's report, from a file or from standard input" with scenarios {
   })
 }
 
+test "an option that's given twice takes its last value" with scenarios {
+  options = "- --hours 72 --hours 1 --deductible 10.00 --ceiling 50.00"
+  expected = """
+    Terms: windows of 1 hour, deductible 10.00, ceiling 50.00
+
+    Total loss                                0.00
+    Recovered                                 0.00
+    Retained                                  0.00
+    Recovered by starting at the first shock  0.00
+    Gained by placing the windows             0.00
+
+    """
+  with_tool(() => {
+    expect run_command(options, input: "time,region,loss\n") == CommandResult { stdout: expected }
+  })
+}
+
 test "a wrong option or a missing file exits with 2" with scenarios {
   with_tool(() => {
     expect run_command("x {layer}") == refusal(2, "\"x\": no such file or folder")
+    expect run_command("missing.csv {small_layer}")
+      == refusal(2, "\"missing.csv\": no such file or folder")
     expect run_command("in --hours 72 --deductible 1")
       == refusal(2, "--ceiling is needed (see --help)")
     expect run_command("in --hours 0 --deductible 1 --ceiling 1")

@@ -76,6 +76,42 @@ test "the JSON shows the limit's terms, and events that open together go by name
   })
 }
 
+test "ß counts as ss in the order in which events are paid" with scenarios {
+  input = """
+    time,region,loss
+    2026-03-01T00:00:00Z,Meitingen,60.00
+    2026-03-01T00:00:00Z,Meißen,40.00
+    """
+  expected = """
+    Terms: windows of 72 hours, deductible 10.00, ceiling 50.00, 0 reinstatements, premium 0.00
+
+    Region: Meitingen
+    Event    Opens                 Closes                Shocks   Loss  Recovered  Retained
+    1        2026-03-01T00:00:00Z  2026-03-04T00:00:00Z       1  60.00      20.00     40.00
+    Outside                                                   0   0.00       0.00      0.00
+    Total                                                     1  60.00      20.00     40.00
+
+    Region: Meißen
+    Event    Opens                 Closes                Shocks   Loss  Recovered  Retained
+    1        2026-03-01T00:00:00Z  2026-03-04T00:00:00Z       1  40.00      30.00     10.00
+    Outside                                                   0   0.00       0.00      0.00
+    Total                                                     1  40.00      30.00     10.00
+
+    Total loss                                100.00
+    Recovered                                  50.00
+    Retained                                   50.00
+    Recovered by starting at the first shock   50.00
+    Gained by placing the windows               0.00
+    Unpaid over the annual limit               30.00
+    Reinstatement premium                       0.00
+
+    """
+  with_tool(() => {
+    expect run_command("{small_layer} --reinstatements 0", input: input)
+      == CommandResult { stdout: expected }
+  })
+}
+
 test "a limit over the largest amount still works, and its premium is exact" with scenarios {
   options = "--hours 72 --deductible 10.00 --ceiling 90000000000000000.00 --reinstatements 1000 --premium 30000000000000000.01"
   input = """

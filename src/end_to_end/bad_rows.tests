@@ -7,6 +7,8 @@ import ./cases { Case }
 const bad_time =
   "the time has to exist, and have seconds and a zone, as in 2011-02-22T12:51:42+13:00"
 
+const too_late = "a window that opened at this time would close after the year 9999"
+
 test "a mistake in the input exits with 1, and prints no report" with scenarios {
   with_tool(() => {
     expect run_command(layer, input: "time,region,loss\n2020-01-01T00:00:00Z,,1\n")
@@ -41,10 +43,21 @@ test "a time outside the years 0 to 9999 is told so" with scenarios {
   })
 }
 
+test "a window has to be able to close by the year 9999, even for a row with no loss"
+    with scenarios {
+  input = """
+    time,region,loss
+    9999-12-28T23:59:59Z,A,60.00
+    9999-12-29T00:00:00Z,A,0.00
+    """
+  with_tool(() => {
+    expect run_command(small_layer, input: input) == refusal(1, "line 3: {too_late}")
+  })
+}
+
 // Returns a row with each kind of mistake, and what the user should be told if it's on this line.
 fn bad_rows(line: Int) -> List<(List<u8>, Text)> {
   start = "2020-01-01T00:00:00Z"
-  too_late = "a window that opened at this time would close after the year 9999"
   [
     (concat([[u8(0xff)], "{start},A,1"]), "line {line}: the text isn't UTF-8"),
     (concat(["{start},Ōtaki", [u8(0xed)], ",1"]), "line {line}: the text isn't UTF-8"),

@@ -2,8 +2,7 @@
 import server/scenarios { CommandResult, run_command }
 import ../main { layer, refusal, small_layer, with_tool }
 
-const lookalike =
-  "line 3: the region differs from an earlier one only in spacing or invisible characters"
+const lookalike = "the region differs from an earlier one only in spacing or invisible characters"
 
 // Runs the tool on two losses of 60, an hour apart, under these names.
 fn run_on_names(first: Str, second: Str) -> CommandResult {
@@ -13,19 +12,33 @@ fn run_on_names(first: Str, second: Str) -> CommandResult {
 
 test "a missing or added space doesn't make a second region" with scenarios {
   with_tool(() => {
-    expect run_on_names("North Coast", "NorthCoast") == refusal(1, lookalike)
-    expect run_on_names("Emilia-Romagna", "Emilia - Romagna") == refusal(1, lookalike)
-    expect run_on_names("West Port", "Westport") == refusal(1, lookalike)
+    expect run_on_names("North Coast", "NorthCoast") == refusal(1, "line 3: {lookalike}")
+    expect run_on_names("Emilia-Romagna", "Emilia - Romagna") == refusal(1, "line 3: {lookalike}")
+    expect run_on_names("West Port", "Westport") == refusal(1, "line 3: {lookalike}")
   })
 }
 
 test "a control character, or an invisible one before an accent, doesn't make a second region"
     with scenarios {
   with_tool(() => {
-    expect run_on_names("North Coast", "North Coast\u{7f}") == refusal(1, lookalike)
-    expect run_on_names("Zu\u{308}rich", "Zu\u{34f}\u{308}rich") == refusal(1, lookalike)
-    expect run_on_names("Zu\u{308}rich", "Zu\u{200b}\u{308}rich") == refusal(1, lookalike)
+    expect run_on_names("North Coast", "North Coast\u{7f}") == refusal(1, "line 3: {lookalike}")
+    expect run_on_names("Zu\u{308}rich", "Zu\u{34f}\u{308}rich")
+      == refusal(1, "line 3: {lookalike}")
+    expect run_on_names("Zu\u{308}rich", "Zu\u{200b}\u{308}rich")
+      == refusal(1, "line 3: {lookalike}")
     expect run_on_names("A", "\u{1} \u{2800}") == refusal(1, "line 3: the region is blank")
+  })
+}
+
+test "tabs around a name don't matter, but a form feed counts as invisible" with scenarios {
+  input = """
+    time,region,loss
+    2026-03-01T00:00:00Z,Bay,60.00
+    2026-03-01T01:00:00Z,\tBay\t,60.00
+    2026-03-01T02:00:00Z,Bay\u{c},60.00
+    """
+  with_tool(() => {
+    expect run_command(small_layer, input: input) == refusal(1, "line 4: {lookalike}")
   })
 }
 

@@ -60,3 +60,37 @@ test "other quoted cells are read, even over several lines" with scenarios {
       == CommandResult { stdout: report }
   })
 }
+
+test "a ditto mark that's properly quoted is a name like any other" with scenarios {
+  rows: List<Text> = [
+    "time,region,loss",
+    "2026-03-01T00:00:00Z,A,60.00",
+    `2026-03-01T01:00:00Z,"""",60.00`,
+  ]
+  expected = """
+    Terms: windows of 72 hours, deductible 10.00, ceiling 50.00
+
+    Region: A
+    Event    Opens                 Closes                Shocks   Loss  Recovered  Retained
+    1        2026-03-01T00:00:00Z  2026-03-04T00:00:00Z       1  60.00      50.00     10.00
+    Outside                                                   0   0.00       0.00      0.00
+    Total                                                     1  60.00      50.00     10.00
+
+    Region: "
+    Event    Opens                 Closes                Shocks   Loss  Recovered  Retained
+    1        2026-03-01T01:00:00Z  2026-03-04T01:00:00Z       1  60.00      50.00     10.00
+    Outside                                                   0   0.00       0.00      0.00
+    Total                                                     1  60.00      50.00     10.00
+
+    Total loss                                120.00
+    Recovered                                 100.00
+    Retained                                   20.00
+    Recovered by starting at the first shock  100.00
+    Gained by placing the windows               0.00
+
+    """
+  with_tool(() => {
+    expect run_command(small_layer, input: rows.join("\n") + "\n")
+      == CommandResult { stdout: expected }
+  })
+}

@@ -1,6 +1,6 @@
 // Worked reports of one year, for the whole layer and with no annual limit.
-import server/scenarios { CommandResult, run_command }
-import ../main { layer, with_tool }
+import server/scenarios { CommandResult, run_command, write_file }
+import ../main { layer, small_layer, with_tool }
 import ./read_back
 
 test "a file with no shocks has totals of zero" with scenarios {
@@ -71,5 +71,37 @@ test "a window is 72 real hours long when the clocks go forward" with scenarios 
     [region] = read_back.from_text(run_command(layer, input: input).stdout).regions
       else panic("there is one region")
     expect region.left_outside.map(shock => shock.line) == [4]
+  })
+}
+
+test "a spreadsheet's export is read, with its own columns, line ends and zones" with scenarios {
+  rows: List<Text> = [
+    "\u{feff}Loss,magnitude, REGION ,Time",
+    `1,4.9,"Bay, North",2026-03-01T13:00:00+13:00`,
+    `2e1,6.3,"BAY, NORTH",2026-03-03T04:00:00-08:00`,
+    ` 25.00 ,6.1,"bay, north",2026-03-04T13:30:00+05:30`,
+  ]
+  expected = """
+    Terms: windows of 72 hours, deductible 10.00, ceiling 50.00
+
+    Region: Bay, North
+    Event    Opens                 Closes                Shocks   Loss  Recovered  Retained
+    1        2026-03-03T12:00:00Z  2026-03-06T12:00:00Z       2  45.00      35.00     10.00
+    Outside                                                   1   1.00       0.00      1.00
+    Total                                                     3  46.00      35.00     11.00
+
+    Left outside  Time                  Loss
+    line 2        2026-03-01T00:00:00Z  1.00
+
+    Total loss                                46.00
+    Recovered                                 35.00
+    Retained                                  11.00
+    Recovered by starting at the first shock  26.00
+    Gained by placing the windows              9.00
+
+    """
+  with_tool(() => {
+    write_file("shocks.csv", rows.join("\r\n") + "\r\n")
+    expect run_command("shocks.csv {small_layer}") == CommandResult { stdout: expected }
   })
 }

@@ -202,6 +202,35 @@ test "the largest amounts still work at a share" with scenarios {
   })
 }
 
+test "two like events can be due a cent apart, as their running total is rounded" with scenarios {
+  input = """
+    time,region,loss
+    2026-03-01T00:00:00Z,North,20.01
+    2026-03-11T00:00:00Z,North,20.01
+    """
+  expected = """
+    Terms: windows of 72 hours, deductible 10.00, ceiling 50.00, share 50.00%
+
+    Region: North
+    Event    Opens                 Closes                Shocks   Loss  Recovered  Retained
+    1        2026-03-01T00:00:00Z  2026-03-04T00:00:00Z       1  20.01       5.01     15.00
+    2        2026-03-11T00:00:00Z  2026-03-14T00:00:00Z       1  20.01       5.00     15.01
+    Outside                                                   0   0.00       0.00      0.00
+    Total                                                     2  40.02      10.01     30.01
+
+    Total loss                                40.02
+    Recovered                                 10.01
+    Retained                                  30.01
+    Recovered by starting at the first shock  10.01
+    Gained by placing the windows              0.00
+
+    """
+  with_tool(() => {
+    expect run_command("{small_layer} --share 50", input: input)
+      == CommandResult { stdout: expected }
+  })
+}
+
 test "a share is read by its value, and any other is named" with scenarios {
   header = "time,region,loss\n"
   rule = "a number from 0.01 to 100, with at most 2 decimal places and no percent sign"
