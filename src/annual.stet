@@ -1,8 +1,8 @@
 // Settles one year, and pays its events in order until the annual limit is used up.
 part proofs/annual
 
-import ./catalog { caseless_key }
 import ./contract { Cents, Shock, Terms, is_premium, losses_fit, total_loss, within_limit }
+import ./region_names { caseless_key }
 import ./settlement {
   Amounts, Due, Event, Region, are_cut, have_same_losses, is_cut_region, is_payable, open_in_order,
   paying, subtotals_fit,

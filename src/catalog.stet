@@ -4,6 +4,7 @@ import time
 import unicode
 import ./contract { Cents, Shock, ShockTime, Terms, Year, losses_fit, total_loss }
 import ./money
+import ./region_names { Spellings }
 
 pub table Problem | message: Str {
   not_utf8        | "the text isn't UTF-8"
@@ -64,74 +65,16 @@ fn untrimmed_cell(reader: csv.Reader, column: Str) -> Str {
 
 fn cell(reader: csv.Reader, column: Str) -> Str { unicode.trim(untrimmed_cell(reader, column)) }
 
-// U+2800 is the Braille cell with no dots.
-fn is_invisible(c: Char) -> Bool {
-  unicode.is_default_ignorable(c) or unicode.category(c) == :control or c == '\u{2800}'
-}
-
-// Says whether the character doesn't matter around a name. Unicode counts three more control
-// characters as spaces, but they're invisible like the rest.
-fn is_padding(c: Char) -> Bool {
-  c is '\t' | '\n' | '\r' or (c.is_space() and not is_invisible(c))
-}
-
-const dot_above = '\u{307}'
-
-// Says whether normalizing puts the character before a dot above, as it does an accent below.
-fn sorts_before_dot(c: Char) -> Bool { unicode.nfd("{dot_above}{c}") != "{dot_above}{c}" }
-
-// Drops each dot that sits right on an i, from a name whose accents are separate and in order.
-fn without_dots_on_i(take name: Text) -> Text {
-  if not name.contains("{dot_above}") { return name }
-
-  var kept = "", is_on_i = false
-  for c in name.chars {
-    if is_on_i and c == dot_above { continue }
-
-    is_on_i = c == 'i' or (is_on_i and sorts_before_dot(c))
-    kept.push_char(c)
-  }
-
-  kept
-}
-
-// Names that differ only in case have the same key. Turkish pairs i with İ and ı with I, where
-// English pairs i with I, so all four count as one letter. Folding turns İ into an i and a dot.
-// `unicode.name_key` won't do here, as it trims some invisible characters.
-pub fn caseless_key(name: Str) -> Text {
-  unicode.nfc(without_dots_on_i(unicode.fold_full(unicode.nfd(name.replace("ı", "i")))))
-}
-
-// Names also share this key if they differ in their spacing, or in characters that aren't drawn.
-fn appearance_key(name: Str) -> Text {
-  var drawn = ""
-  for c in name.chars {
-    if not c.is_space() and not is_invisible(c) { drawn.push_char(c) }
-  }
-
-  caseless_key(drawn)
-}
-
-// Each region's first spelling, under both keys of every name that it's had. Neither key does for
-// the other, since leaving out a space can move an accent to another letter in just one case.
-data Spellings { by_case: Map<Text, Text> = Map(), by_appearance: Map<Text, Text> = Map() }
-
-// Returns the first spelling of the row's region. A region that was split by a stray capital or
-// space would get two deductibles and two ceilings.
+// The cell isn't trimmed here, as names have their own rule for that.
 fn read_region(reader: csv.Reader, edit spellings: Spellings) -> Text {
-  name = unicode.trim_where(untrimmed_cell(reader, "region"), is_padding)
-  caseless = caseless_key(name)
-  if spellings.by_case.get(caseless) is some(known) and known == name { return known }
+  spellings.region_of(untrimmed_cell(reader, "region")) catch bad_name {
+    problem: Problem = match bad_name {
+      :blank => :blank_region
+      :lookalike => :lookalike
+    }
 
-  appearance = appearance_key(name)
-  if appearance.is_empty() { fail BadLine { line: reader.line, problem: :blank_region } }
-
-  first = spellings.by_case.get_or_insert(caseless, name)
-  if spellings.by_appearance.get_or_insert(appearance, first) != first {
-    fail BadLine { line: reader.line, problem: :lookalike }
+    fail BadLine { line: reader.line, problem }
   }
-
-  first
 }
 
 // Says whether the text is a time in every other way, but outside the years 0 to 9999 in UTC.
@@ -181,8 +124,7 @@ fn read_shock(
   // Such a window's end couldn't be printed.
   if ShockTime.of(moment + terms.length()) is none { fail BadLine { line, problem: :too_late } }
 
-  // White space that isn't padding counts in matching a name, but isn't reported.
-  region: Text = unicode.trim(read_region(reader, edit spellings))
+  region = read_region(reader, edit spellings)
   Shock { line, time: moment, region, loss: read_loss(reader), year: read_year(reader, year_count) }
 }
 
@@ -203,7 +145,7 @@ pub fn read(input: [u8], terms: Terms, year_count: Year? = none) -> List<Shock> 
     fail BadLine { line: reader.line, problem: :missing_year }
   }
 
-  var shocks = List<Shock>(), total: Cents = 0, spellings = Spellings {}
+  var shocks = List<Shock>(), total: Cents = 0, spellings = Spellings()
   while next_row(edit reader) {
     invariant total == total_loss(shocks)
 

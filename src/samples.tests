@@ -17,6 +17,15 @@ pub table Place | title: Str {
   coast         | "coast"
 }
 
+// The white space that's tried inside a name, or after a stray quote.
+pub table Gap | text: Str {
+  closed      | ""
+  single      | " "
+  double      | "  "
+  tab         | "\t"
+  wide        | "\u{3000}"
+}
+
 pub fn at_hour(hour: Int) -> Moment { Moment.epoch() + hour * 1h }
 
 pub fn hours(start: Int, end: Int) -> Window { Window { start: at_hour(start), end: at_hour(end) } }
