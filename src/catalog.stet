@@ -48,9 +48,12 @@ fn refuse_stray_quotes(cells: [Text], line: Size) {
   }
 }
 
+// Stray quotes can also break a row, as two in different columns do, and are then the better
+// reason. To find them, this looks at the cells and the line that the reader still holds after a
+// failure, which csv doesn't promise. If that changed, the file would still be refused, but for
+// csv's own reason, and the test of ditto marks in catalog.tests would fail.
 fn next_row(edit reader: csv.Reader) -> Bool {
   has_row = reader.next() catch e {
-    // Stray quotes can also break a row, as two in different columns do, and are the better reason.
     refuse_stray_quotes(reader.row, reader.line)
     fail e
   }
