@@ -18,8 +18,8 @@ pub table Problem | message: Str {
   blank_region    | "the region is blank"
   lookalike       | "the region differs from an earlier one only in spacing or invisible characters"
   bad_loss        | "the loss has to be 0 or more in whole cents, with no commas, as in 1250.50"
-  loss_too_large  | "the loss is too large, as the limit is 92,233,720,368,547,758.07"
-  too_much_loss   | "the losses add up to more than 92,233,720,368,547,758.07"
+  loss_too_large  | "the loss is too large, as the limit is {money.largest}"
+  too_much_loss   | "the losses add up to more than {money.largest}"
 }
 
 pub data BadLine { line: Size, problem: Problem }
@@ -100,10 +100,12 @@ fn read_time(reader: csv.Reader) -> ShockTime {
 }
 
 fn read_loss(reader: csv.Reader) -> Cents {
-  text = cell(reader, "loss")
-  if money.parse(text) is some(loss) { return loss }
+  problem: Problem = match money.read(cell(reader, "loss")) {
+    :cents(loss) => return loss
+    :too_large => :loss_too_large
+    :negative | :malformed => :bad_loss
+  }
 
-  problem: Problem = if money.is_too_large(text) { :loss_too_large } else { :bad_loss }
   fail BadLine { line: reader.line, problem }
 }
 

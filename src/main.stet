@@ -16,8 +16,9 @@ import ./money
 import ./simulation
 import ./text_report
 
-// An option's amount as it was written. A Money would call one that doesn't fit malformed.
-data Number { written: Text }
+// An option that's a number, though perhaps not one that will do as an amount. cli has only one
+// message for text that it can't read, so the other two reasons are given by Amount.
+data Number { written: Text, reading: money.Reading }
 
 Number is Shown {
   fn text(self) -> Text { @written }
@@ -27,19 +28,20 @@ Number is FromText {
   misfit = "has to be a number with at most 2 decimal places"
 
   fn read(text: Str) -> Number? {
-    if money.parse(text) is none and not money.is_too_large(text) and not money.is_negative(text) {
-      return none
-    }
-
-    Number { written: text }
+    reading = money.read(text)
+    if reading is :malformed { none } else { Number { written: text, reading } }
   }
 }
 
+// A condition's message has to be written out, so this one can't use `money.largest`.
 type Amount = Number
-  where not money.is_too_large(it.written), "too large, as the limit is 92,233,720,368,547,758.07",
-    money.parse(it.written) is not none, "can't be negative"
+  where it.reading is not :too_large, "too large, as the limit is 92,233,720,368,547,758.07",
+    it.reading is not :negative, "can't be negative"
 
-fn cents(amount: Amount) -> Cents { money.parse(amount.written) else panic("it was checked") }
+fn cents(amount: Amount) -> Cents {
+  :cents(value) = amount.reading else panic("every other reading was refused")
+  value
+}
 
 data Percent { basis_points: BasisPoints }
 
@@ -52,7 +54,8 @@ Percent is FromText {
 
   // A percent has as many basis points as the same amount has cents.
   fn read(text: Str) -> Percent? {
-    Percent { basis_points: try BasisPoints.of(try money.parse(text)) }
+    :cents(hundredths) = money.read(text) else return none
+    Percent { basis_points: try BasisPoints.of(hundredths) }
   }
 }
 

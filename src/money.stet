@@ -3,8 +3,20 @@ import ./contract { Cents }
 
 type Money = Decimal(2)
 
-// Returns none for a negative amount, a fraction of a cent, or an amount that doesn't fit.
-pub fn parse(text: Str) -> Cents? { Cents.of((try Money.read(text)).units) }
+// The most that fits in Cents, as a message gives it.
+pub const largest = format(Int.max_value())
+
+// What a text comes to as an amount. It's `negative` at any size, even a fraction of a cent. Any
+// other fraction of a cent is `malformed`, as is text that isn't a number.
+pub type Reading = cents(Cents) | too_large | negative | malformed
+
+pub fn read(text: Str) -> Reading {
+  if Money.read(text) is some(money) and Cents.of(money.units) is some(cents) {
+    return :cents(cents)
+  }
+
+  if is_negative(text) { :negative } else if is_too_large(text) { :too_large } else { :malformed }
+}
 
 // A number's size in cents is these digits and then this many zeros, which is below 0 for a
 // fraction of a cent.
@@ -33,7 +45,7 @@ fn read_magnitude(text: Str) -> Magnitude? {
 }
 
 // Says whether the text is a number in whole cents, and more of them than fit.
-pub fn is_too_large(text: Str) -> Bool {
+fn is_too_large(text: Str) -> Bool {
   Magnitude { digits, zeros } = read_magnitude(text.trim_prefix("+")) else return false
 
   // No Int has 19 zeros.
@@ -41,12 +53,13 @@ pub fn is_too_large(text: Str) -> Bool {
 }
 
 // Says whether the text is a number below 0, however large or small.
-pub fn is_negative(text: Str) -> Bool {
+fn is_negative(text: Str) -> Bool {
   text.strip_prefix("-") is some(unsigned) and read_magnitude(unsigned) is not none
 }
 
 pub fn format(cents: Cents) -> Text { Money.units(cents).text().with_commas() }
 
-expect parse("1250.5") == 125_050 and parse("2.5e6") == 250_000_000 and parse("0") == 0
-expect parse(each("", "-0.01", "0.001", "1,000", "$5", "NaN", "92233720368547758.08")) is none
+expect ["1250.5", "2.5e6", "0"].map(read) == [:cents(125_050), :cents(250_000_000), :cents(0)]
+expect read(each("", "0.001", "1,000", "$5", "NaN")) == :malformed
+expect read("-0.01") == :negative and read("92233720368547758.08") == :too_large
 expect format(123_456_789) == "1,234,567.89" and format(5) == "0.05"
