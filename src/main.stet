@@ -46,17 +46,13 @@ fn cents(amount: Amount) -> Cents {
 data Percent { basis_points: BasisPoints }
 
 Percent is Shown {
-  fn text(self) -> Text { money.format(@basis_points) }
+  fn text(self) -> Text { money.format_percent(@basis_points) }
 }
 
 Percent is FromText {
   misfit = "has to be a number from 0.01 to 100, with at most 2 decimal places and no percent sign"
 
-  // A percent has as many basis points as the same amount has cents.
-  fn read(text: Str) -> Percent? {
-    :cents(hundredths) = money.read(text) else return none
-    Percent { basis_points: try BasisPoints.of(hundredths) }
-  }
+  fn read(text: Str) -> Percent? { Percent { basis_points: try money.read_percent(text) } }
 }
 
 // Groups shocks into the contract events that recover the most. FILE, or else standard input, is

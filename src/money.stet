@@ -1,5 +1,6 @@
-// Amounts as people write them. The rest of the program counts in whole cents.
-import ./contract { Cents }
+// Amounts and shares as people write them. The rest of the program counts in whole cents, and in
+// basis points.
+import ./contract { BasisPoints, Cents }
 
 type Money = Decimal(2)
 
@@ -58,6 +59,14 @@ fn is_negative(text: Str) -> Bool {
 }
 
 pub fn format(cents: Cents) -> Text { Money.units(cents).text().with_commas() }
+
+// A percent has as many basis points as the same amount has cents, so it's read and printed as one.
+pub fn read_percent(text: Str) -> BasisPoints? {
+  :cents(hundredths) = read(text) else return none
+  BasisPoints.of(hundredths)
+}
+
+pub fn format_percent(share: BasisPoints) -> Text { format(share) }
 
 expect ["1250.5", "2.5e6", "0"].map(read) == [:cents(125_050), :cents(250_000_000), :cents(0)]
 expect read(each("", "0.001", "1,000", "$5", "NaN")) == :malformed

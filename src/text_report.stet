@@ -19,9 +19,7 @@ fn terms_line(terms: Terms) -> Text {
     line.add(", {count.with_noun("reinstatement")}, premium {money.format(terms.premium)}")
   }
 
-  if terms.share is some(share) {
-    line.add(", share {share / 100}.{(share % 100).zero_pad(2)}%")
-  }
+  if terms.share is some(share) { line.add(", share {money.format_percent(share)}%") }
 
   line + "\n"
 }
