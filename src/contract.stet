@@ -86,6 +86,8 @@ pub spec fn at_share(terms: Terms, cents: Int) -> Int {
   (exact_share(terms, cents) + 5_000).floor_div(10_000)
 }
 
+pub fn Terms.has_annual_limit(self) -> Bool { @reinstatements is not none }
+
 // Returns none if there's no limit, or if it's more than any year can lose.
 pub fn Terms.annual_limit(self) -> Cents? { @share_of_times((try @reinstatements) + 1, @ceiling) }
 

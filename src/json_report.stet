@@ -71,7 +71,7 @@ data SimulationJson is Json {
 }
 
 fn if_limited(cents: Cents, terms: Terms) -> Cents? {
-  if terms.reinstatements is none { none } else { cents }
+  if terms.has_annual_limit() { cents } else { none }
 }
 
 fn terms_json(terms: Terms) -> TermsJson {

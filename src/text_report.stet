@@ -70,7 +70,7 @@ fn totals_table(totals: Totals, terms: Terms) -> Text {
     ["Gained by placing the windows", money.format(gain)],
   ]
 
-  if terms.reinstatements is not none {
+  if terms.has_annual_limit() {
     rows.push(["Unpaid over the annual limit", money.format(totals.over_limit)])
     rows.push(["Reinstatement premium", money.format(totals.premium)])
   }
@@ -94,52 +94,57 @@ pub fn render(account: Account, terms: Terms) -> Text {
   report
 }
 
-fn statistic_row(label: Text, statistic: Statistic) -> List<Text> {
-  [label]
-    + [statistic.loss, statistic.recovered, statistic.retained, statistic.premium].map(money.format)
+// Both tables of years end in these columns, which have a premium only under an annual limit.
+fn statistic_headings(terms: Terms) -> List<Text> {
+  var headings: List<Text> = ["Loss", "Recovered", "Retained"]
+  if terms.has_annual_limit() { headings.push("Premium") }
+  headings
 }
 
-// The last column is the premium, which is only shown if there's an annual limit.
-fn table_with_premium(take rows: List<List<Text>>, terms: Terms) -> Text {
-  if terms.reinstatements is none {
-    for edit row in rows { _ = row.pop() }
-  }
+fn statistic_row(take labels: List<Text>, statistic: Statistic, terms: Terms) -> List<Text> {
+  var row = labels + [statistic.loss, statistic.recovered, statistic.retained].map(money.format)
+  if terms.has_annual_limit() { row.push(money.format(statistic.premium)) }
+  row
+}
 
-  unicode.format_table(rows, [:left, :right, :right, :right, :right, :right, :right])
+// The first column is aligned left, and all the others, which are numbers, right.
+fn table_of_numbers(rows: [List<Text>]) -> Text {
+  proved require not rows.is_empty()
+
+  alignments: List<unicode.Align> =
+    List.filled_by(rows[0].size, column => if column == 0 { :left } else { :right })
+  unicode.format_table(rows, alignments)
 }
 
 fn years_table(years: [SettledYear], terms: Terms) -> Text {
-  var rows: List<List<Text>> = [
-    ["Year", "Shocks", "Events", "Loss", "Recovered", "Retained", "Premium"],
-  ]
-
+  var rows: List<List<Text>> = [["Year", "Shocks", "Events"] + statistic_headings(terms)]
   for settled in years {
-    totals = settled.account.totals
-    rows.push([
+    event_count = settled.account.regions.sum(region => region.events.size)
+    labels: List<Text> = [
       "{settled.year}",
       settled.shock_count.with_commas(),
-      settled.account.regions.sum(region => region.events.size).with_commas(),
-      money.format(totals.amounts.loss),
-      money.format(totals.amounts.recovered),
-      money.format(totals.amounts.retained),
-      money.format(totals.premium),
-    ])
+      event_count.with_commas(),
+    ]
+    totals = settled.account.totals
+    Amounts { loss, recovered, retained } = totals.amounts
+    statistic = Statistic { loss, recovered, retained, premium: totals.premium }
+    rows.push(statistic_row(labels, statistic, terms))
   }
 
-  table_with_premium(rows, terms)
+  table_of_numbers(rows)
 }
 
 fn statistics_table(simulated: Simulation, terms: Terms) -> Text {
   var rows: List<List<Text>> = [
-    ["Over {simulated.year_count.with_noun("year")}", "Loss", "Recovered", "Retained", "Premium"],
-    statistic_row("Mean", simulated.mean),
+    ["Over {simulated.year_count.with_noun("year")}"] + statistic_headings(terms),
+    statistic_row(["Mean"], simulated.mean, terms),
   ]
 
   for period in simulated.return_periods {
-    rows.push(statistic_row("1 in {period.one_in.with_commas()}", period.statistic))
+    rows.push(statistic_row(["1 in {period.one_in.with_commas()}"], period.statistic, terms))
   }
 
-  table_with_premium(rows, terms)
+  table_of_numbers(rows)
 }
 
 pub fn render_years(simulated: Simulation, terms: Terms) -> Text {
