@@ -4,8 +4,8 @@ part proofs/annual
 import ./contract { Cents, Shock, Terms, is_premium, losses_fit, total_loss, within_limit }
 import ./region_names { caseless_key }
 import ./settlement {
-  Amounts, Due, Event, Region, are_cut, have_same_losses, is_cut_region, is_payable, open_in_order,
-  paying, subtotals_fit,
+  Amounts, Due, Event, Region, are_reduced, have_same_losses, is_reduced_region, is_payable,
+  open_in_order, paying, subtotals_fit,
 }
 import ./sharing
 
@@ -20,9 +20,9 @@ spec fn goes_first(opens: Int, key: Text, other_opens: Int, other_key: Text) -> 
   opens < other_opens or (opens == other_opens and key < other_key)
 }
 
-// If an event is paid anything, then each that goes before it is paid all that it's due in `full`.
-spec fn are_paid_in_order(regions: [Region], full: [Region]) -> Bool {
-  regions.size == full.size and every a, first in full {
+// If an event is paid anything, then each that goes before it is paid all its `original` due.
+spec fn are_paid_in_order(regions: [Region], original: [Region]) -> Bool {
+  regions.size == original.size and every a, first in original {
     every second in regions {
       every i, earlier in first.events {
         every later in second.events {
@@ -118,7 +118,7 @@ fn allot_limit(limit: Cents, dues: [List<Due>], keys: [Text]) -> List<Cents> {
 // A region's events are in order of opening, so its portion goes to the first of them.
 fn pay_events(edit region: Region, portion: Cents) {
   proved require is_payable(region), portion <= region.amounts.recovered
-  claim is_cut_region(region, old region) and region.amounts.recovered == portion
+  claim is_reduced_region(region, old region) and region.amounts.recovered == portion
   claim is_paid_from(portion, region.events, (old region).events)
   claim never panics
 
@@ -147,7 +147,7 @@ fn event_dues(region: Region) -> List<Due> {
 
 fn apply_limit(edit regions: List<Region>, limit: Cents) {
   proved require every region in regions { is_payable(region) }
-  claim are_cut(regions, old regions) and are_paid_in_order(regions, old regions)
+  claim are_reduced(regions, old regions) and are_paid_in_order(regions, old regions)
   claim regions.sum(region => region.amounts.recovered)
     == min(limit, (old regions).sum(region => region.amounts.recovered))
   claim regions.sum(region => region.simple_recovery)
@@ -161,7 +161,7 @@ fn apply_limit(edit regions: List<Region>, limit: Cents) {
   for at, edit region in regions {
     invariant regions.size == (old regions).size
     invariant every i in 0..at {
-      is_cut_region(regions[i], (old regions)[i])
+      is_reduced_region(regions[i], (old regions)[i])
         and regions[i].amounts.recovered == portions[i]
         and is_paid_from(portions[i], regions[i].events, (old regions)[i].events)
         and regions[i].simple_recovery == simple_portions[i]
@@ -191,7 +191,7 @@ pub fn settle(shocks: [Shock], terms: Terms) -> Account {
   claim is_premium(result.totals.premium, terms, amounts.recovered)
 
   // **Only payments change.** The limit moves no window and no shock, and pays nobody more.
-  claim are_cut(result.regions, unlimited.regions)
+  claim are_reduced(result.regions, unlimited.regions)
   claim if result.totals.over_limit == 0 { result.regions == unlimited.regions }
 
   // **In order.** Events are paid in order of opening, and then of their regions' names.
@@ -210,7 +210,8 @@ pub fn settle(shocks: [Shock], terms: Terms) -> Account {
   due = settled.amounts.recovered
   recovered = min(due, terms.annual_limit() else due)
 
-  // The simple windows are never due more than the chosen ones, so they're only cut if those are.
+  // The simple windows are never due more than the chosen ones, so the limit reaches them only if
+  // it reaches those.
   if recovered < due { apply_limit(edit settled.regions, recovered) }
 
   proof settlement.counts_fit(settled.regions, unlimited.regions)

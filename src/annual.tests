@@ -8,7 +8,7 @@ fn payments(account: Account) -> List<List<Cents>> {
   account.regions.map(region => region.events.map(event => event.amounts.recovered))
 }
 
-test "events are paid in order of opening, and one that's cut to nothing is still an event" {
+test "events are paid in order of opening, and one that's paid nothing is still an event" {
   shocks = shocks_in([("North", 0, 45), ("North", 200, 90), ("South", 100, 70), ("South", 300, 30)])
   account = settle(shocks, Terms { ..one_ceiling, reinstatements: 1 })
   expect payments(account) == [[35, 15], [50, 0]]
@@ -45,7 +45,7 @@ test "a region may do worse than starting at the first shock, but the year doesn
   expect account.totals.simple_recovery == 50
 }
 
-test "a limit that's over the largest amount cuts nothing" {
+test "a limit that's over the largest amount reduces nothing" {
   most = Int.max_value()
   terms = Terms { hours: 1, deductible: 0, ceiling: most / 2 + 1, reinstatements: each(1, 1000) }
   account = settle(shocks_in([("A", 0, most / 2 + 1), ("A", 5, most / 2)]), terms)
@@ -77,7 +77,7 @@ test "a share of 100 gives the same figures as no share" (
 }
 
 // Takes one cent at a time from the last (opening, place, cents) that has any, until they fit.
-fn model_cut(take dues: List<(Moment, Int, Int)>, limit: Int) -> List<Int> {
+fn model_payments(take dues: List<(Moment, Int, Int)>, limit: Int) -> List<Int> {
   while dues.sum(due => due.2) > limit {
     last = dues.filter(due => due.2 > 0).max() else panic("something is due")
     dues[dues.find(last) else panic("it's listed")].2 -= 1
@@ -90,7 +90,7 @@ fn rank(region: Region) -> Int {
   Place.all.find_where(place => place.title == region.name) else panic("it's a place")
 }
 
-test "the limit cuts what a plain model cuts, and changes nothing else" (
+test "the limit pays what a plain model pays, and changes nothing else" (
   rows: List<(Place, Hour, SmallLoss)>,
   hours: SmallHours,
   deductible: SmallLoss,
@@ -113,7 +113,7 @@ test "the limit cuts what a plain model cuts, and changes nothing else" (
     (due.window.start, rank(region), Int(due.cents))
   }))
 
-  var paid = model_cut(dues, limit), simple_paid = model_cut(simple_dues, limit)
+  var paid = model_payments(dues, limit), simple_paid = model_payments(simple_dues, limit)
   expect account.totals.amounts.recovered == paid.sum()
   expect account.totals.simple_recovery == simple_paid.sum()
   expect account.totals.over_limit == dues.sum(due => due.2) - paid.sum()

@@ -99,28 +99,29 @@ pub spec fn subtotals_fit(region: Region) -> Bool {
     and region.events.sum(event => event.shocks.size) + region.outside.size <= Int.max_value()
 }
 
-// A cut, by a share or a limit, changes nothing in an event but how much of `full`'s due is paid.
-spec fn is_cut_event(event: Event, full: Event) -> Bool {
-  event.window == full.window
-    and event.shocks == full.shocks
-    and event.amounts.loss == full.amounts.loss
-    and event.amounts.recovered <= full.amounts.recovered
+// A share or a limit changes nothing in the `original` event but how much of its due is paid.
+spec fn is_reduced_event(event: Event, original: Event) -> Bool {
+  event.window == original.window
+    and event.shocks == original.shocks
+    and event.amounts.loss == original.amounts.loss
+    and event.amounts.recovered <= original.amounts.recovered
     and event.amounts.recovered + event.amounts.retained == event.amounts.loss
 }
 
-pub spec fn is_cut_region(region: Region, full: Region) -> Bool {
-  region.name == full.name
-    and region.outside == full.outside
-    and region.events.size == full.events.size
-    and (every at, event in region.events { is_cut_event(event, full.events[at]) })
-    and region.amounts.loss == full.amounts.loss
+pub spec fn is_reduced_region(region: Region, original: Region) -> Bool {
+  region.name == original.name
+    and region.outside == original.outside
+    and region.events.size == original.events.size
+    and (every at, event in region.events { is_reduced_event(event, original.events[at]) })
+    and region.amounts.loss == original.amounts.loss
     and region.amounts.recovered == region.events.sum(event => event.amounts.recovered)
     and region.amounts.recovered + region.amounts.retained == region.amounts.loss
-    and region.simple_recovery <= full.simple_recovery
+    and region.simple_recovery <= original.simple_recovery
 }
 
-pub spec fn are_cut(regions: [Region], full: [Region]) -> Bool {
-  regions.size == full.size and every at, region in regions { is_cut_region(region, full[at]) }
+pub spec fn are_reduced(regions: [Region], original: [Region]) -> Bool {
+  regions.size == original.size
+    and every at, region in regions { is_reduced_region(region, original[at]) }
 }
 
 pub fn paying(recovered: Cents, loss: Cents) -> Amounts {

@@ -6,8 +6,8 @@ import ./contract {
   total_paid,
 }
 import ./settlement {
-  Region, Settlement, are_cut, are_matched, have_distinct_names, have_same_losses, is_cut_region,
-  is_payable, paying, subtotals_fit,
+  Region, Settlement, are_reduced, are_matched, have_distinct_names, have_same_losses,
+  is_reduced_region, is_payable, paying, subtotals_fit,
 }
 
 spec fn is_near_share(cents: Int, whole: Int, terms: Terms) -> Bool {
@@ -25,7 +25,7 @@ spec fn are_shares(shares: [Cents], amounts: [Cents], terms: Terms) -> Bool {
 
 // The region is `whole`, with each of its chosen and its simple windows due only its share.
 spec fn is_shared(region: Region, whole: Region, terms: Terms) -> Bool {
-  is_cut_region(region, whole)
+  is_reduced_region(region, whole)
     and are_shares(
       region.events.map(event => event.amounts.recovered),
       whole.events.map(event => event.amounts.recovered),
@@ -92,7 +92,7 @@ fn apply_shares(edit regions: List<Region>, terms: Terms) {
   for edit region in regions { apply_share(edit region, terms) }
 }
 
-// Places the windows for the whole layer, and then cuts what each is due to the share.
+// Places the windows for the whole layer, and then reduces what each is due to the share.
 pub fn settle(shocks: [Shock], terms: Terms) -> Settlement {
   proved require losses_fit(shocks)
 

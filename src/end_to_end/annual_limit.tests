@@ -2,7 +2,7 @@
 import server/scenarios { CommandResult, run_command }
 import ../main { refusal, small_layer, with_tool }
 
-test "the annual limit cuts the last events, and the report shows what's really paid"
+test "the annual limit reduces the last events, and the report shows what's really paid"
     with scenarios {
   options = "{small_layer} --reinstatements 1 --premium 8.00"
   input = """

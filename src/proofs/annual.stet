@@ -132,16 +132,18 @@ proof fn portions_keep_order(
 }
 
 // What an event gets of its region's portion, once those before it are paid.
-spec fn payment_from(portion: Int, full: [Event], at: Int) -> Int {
-  if not 0 <= at < full.size { return 0 }
+spec fn payment_from(portion: Int, original: [Event], at: Int) -> Int {
+  if not 0 <= at < original.size { return 0 }
   min(
-    full[at].amounts.recovered,
-    max(portion - full[..at].sum(event => event.amounts.recovered), 0),
+    original[at].amounts.recovered,
+    max(portion - original[..at].sum(event => event.amounts.recovered), 0),
   )
 }
 
-spec fn is_paid_from(portion: Int, events: [Event], full: [Event]) -> Bool {
-  every at, event in events { event.amounts.recovered == payment_from(portion, full, at) }
+spec fn is_paid_from(portion: Int, events: [Event], original: [Event]) -> Bool {
+  every at, event in events {
+    event.amounts.recovered == payment_from(portion, original, at)
+  }
 }
 
 proof fn due_around_event(events: [Event], at: Int) {
@@ -155,15 +157,15 @@ proof fn due_around_event(events: [Event], at: Int) {
 
 proof fn events_keep_order(
   regions: [Region],
-  full: [Region],
+  original: [Region],
   portions: [Cents],
   dues: [List<Due>],
   keys: [Text],
 ) {
-  require are_cut(regions, full),
+  require are_reduced(regions, original),
     are_allotted_in_order(portions, dues, keys),
-    full.size == dues.size
-  require every at, region in full {
+    original.size == dues.size
+  require every at, region in original {
     is_payable(region)
       and keys[at] == caseless_key(region.name)
       and is_paid_from(portions[at], regions[at].events, region.events)
@@ -172,26 +174,26 @@ proof fn events_keep_order(
       }
   }
 
-  claim are_paid_in_order(regions, full)
+  claim are_paid_in_order(regions, original)
 
-  prove every a in 0..full.size {
-    every b in 0..full.size {
-      every i in 0..full[a].events.size {
-        every j in 0..full[b].events.size {
+  prove every a in 0..original.size {
+    every b in 0..original.size {
+      every i in 0..original[a].events.size {
+        every j in 0..original[b].events.size {
           if regions[b].events[j].amounts.recovered > 0
               and goes_first(
-                full[a].events[i].window.start.micros(),
+                original[a].events[i].window.start.micros(),
                 keys[a],
-                full[b].events[j].window.start.micros(),
+                original[b].events[j].window.start.micros(),
                 keys[b],
               ) {
-            regions[a].events[i] == full[a].events[i]
+            regions[a].events[i] == original[a].events[i]
           }
         }
       }
     }
   } by {
-    due_around_event(full[a].events, i)
-    due_around_event(full[b].events, j)
+    due_around_event(original[a].events, i)
+    due_around_event(original[b].events, j)
   }
 }

@@ -72,7 +72,7 @@ proof fn region_sums_fit(regions: [Region]) {
   }
 }
 
-// What a share or a limit needs to know of the region that it cuts.
+// What a share or a limit needs to know of the region that it reduces.
 pub spec fn is_payable(region: Region) -> Bool {
   (every event in region.events {
     event.amounts.recovered + event.amounts.retained == event.amounts.loss
@@ -91,8 +91,8 @@ pub spec fn open_in_order(events: [Event]) -> Bool {
   }
 }
 
-pub proof fn counts_fit(regions: [Region], full: [Region]) {
-  require are_cut(regions, full), every region in full { subtotals_fit(region) }
-  claim regions.sum(region => region.events.size) == full.sum(region => region.events.size)
+pub proof fn counts_fit(regions: [Region], original: [Region]) {
+  require are_reduced(regions, original), every region in original { subtotals_fit(region) }
+  claim regions.sum(region => region.events.size) == original.sum(region => region.events.size)
   claim every region in regions { subtotals_fit(region) }
 }
