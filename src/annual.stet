@@ -12,7 +12,8 @@ import ./sharing
 // `over_limit` is what the events were due and weren't paid. `premium` is for reinstatements.
 pub data Totals { amounts: Amounts, simple_recovery: Cents, over_limit: Cents, premium: Cents }
 
-// Every recovery in an account is what's really paid.
+// Every recovery in an account is what's really paid, including each `simple_recovery`. But a
+// region's `simple_dues` are still what was due before the limit, so a report mustn't add them up.
 pub data Account { regions: List<Region>, totals: Totals }
 
 // A window is paid before another if it opens earlier, or at the same time with an earlier key.

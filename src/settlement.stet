@@ -19,7 +19,8 @@ pub data Event { window: Window, shocks: List<Shock>, amounts: Amounts }
 pub data Due { window: Window, cents: Cents }
 
 // `simple_recovery` is what would be recovered by simply starting at the first shock, in the
-// windows of `simple_dues`.
+// windows of `simple_dues`. A share reduces both. An annual limit reduces only `simple_recovery`,
+// which is then what's paid, and can be less than the dues add up to.
 pub data Region {
   name: Text,
   events: List<Event>,
@@ -97,6 +98,26 @@ pub spec fn have_distinct_names(regions: [Region]) -> Bool {
 pub spec fn subtotals_fit(region: Region) -> Bool {
   losses_fit(region.outside)
     and region.events.sum(event => event.shocks.size) + region.outside.size <= Int.max_value()
+}
+
+// What a share or a limit needs to know of the region that it reduces. A share keeps this true, but
+// a limit needn't, as it leaves `simple_dues` alone.
+pub spec fn is_payable(region: Region) -> Bool {
+  (every event in region.events {
+    event.amounts.recovered + event.amounts.retained == event.amounts.loss
+  })
+    and open_in_order(region.events)
+    and region.amounts.recovered == region.events.sum(event => event.amounts.recovered)
+    and region.amounts.recovered + region.amounts.retained == region.amounts.loss
+    and region.simple_recovery == region.simple_dues.sum(due => due.cents)
+}
+
+pub spec fn open_in_order(events: [Event]) -> Bool {
+  every j in 0..events.size {
+    every i in 0..j {
+      events[i].window.start.micros() < events[j].window.start.micros()
+    }
+  }
 }
 
 // A share or a limit changes nothing in the `original` event but how much of its due is paid.

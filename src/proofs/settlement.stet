@@ -72,25 +72,6 @@ proof fn region_sums_fit(regions: [Region]) {
   }
 }
 
-// What a share or a limit needs to know of the region that it reduces.
-pub spec fn is_payable(region: Region) -> Bool {
-  (every event in region.events {
-    event.amounts.recovered + event.amounts.retained == event.amounts.loss
-  })
-    and open_in_order(region.events)
-    and region.amounts.recovered == region.events.sum(event => event.amounts.recovered)
-    and region.amounts.recovered + region.amounts.retained == region.amounts.loss
-    and region.simple_recovery == region.simple_dues.sum(due => due.cents)
-}
-
-pub spec fn open_in_order(events: [Event]) -> Bool {
-  every j in 0..events.size {
-    every i in 0..j {
-      events[i].window.start.micros() < events[j].window.start.micros()
-    }
-  }
-}
-
 pub proof fn counts_fit(regions: [Region], original: [Region]) {
   require are_reduced(regions, original), every region in original { subtotals_fit(region) }
   claim regions.sum(region => region.events.size) == original.sum(region => region.events.size)
