@@ -49,25 +49,18 @@ spec fn listed_shocks(events: [Event], outside: [Shock]) -> [Shock] {
   events.flat_map(event => event.shocks) + outside
 }
 
-// `cents` is what starting at the first shock recovers.
-spec fn is_simple_recovery(cents: Int, shocks: [Shock], terms: Terms) -> Bool {
-  any windows: List<Window> {
-    are_simple(windows, shocks, terms) and cents == total_paid(windows, shocks, terms)
-  }
-}
-
 // These are the windows of starting at the first shock, each with what the contract pays for it.
 spec fn are_simple_dues(dues: [Due], shocks: [Shock], terms: Terms) -> Bool {
   are_simple(dues.map(due => due.window), shocks, terms)
     and every due in dues { due.cents == paid_for(due.window, shocks, terms) }
 }
 
-// All the rules for one region, whose shocks these are.
+// All the rules for one region, whose shocks these are. `are_chosen` says that the contract allows
+// its windows, and that no others recover more.
 spec fn is_settled(region: Region, shocks: [Shock], terms: Terms) -> Bool {
   windows = region.events.map(event => event.window)
   amounts = region.amounts
-  are_allowed(windows, shocks, terms)
-    and are_chosen(windows, shocks, terms)
+  are_chosen(windows, shocks, terms)
     and are_cut_only_by_next(windows, terms)
     and is_permutation(listed_shocks(region.events, region.outside), shocks)
     and (every event in region.events {
@@ -77,15 +70,9 @@ spec fn is_settled(region: Region, shocks: [Shock], terms: Terms) -> Bool {
     and amounts.loss == total_loss(shocks)
     and amounts.recovered == region.events.sum(event => event.amounts.recovered)
     and amounts.recovered + amounts.retained == amounts.loss
-    and is_simple_recovery(region.simple_recovery, shocks, terms)
     and are_simple_dues(region.simple_dues, shocks, terms)
     and region.simple_recovery == region.simple_dues.sum(due => due.cents)
     and amounts.recovered >= region.simple_recovery
-    and every rivals: List<Window> {
-      if are_allowed(rivals, shocks, terms) {
-        total_paid(rivals, shocks, terms) <= amounts.recovered
-      }
-    }
 }
 
 pub spec fn have_distinct_names(regions: [Region]) -> Bool {

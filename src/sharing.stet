@@ -127,6 +127,18 @@ pub fn settle(shocks: [Shock], terms: Terms) -> Settlement {
 
   var settled = settlement.settle(shocks, terms.whole_layer())
   prove every region in whole.regions { is_payable(region) }
+  prove every region in whole.regions {
+    own = shocks.filter(shock => shock.region == region.name)
+    every rivals: List<Window> {
+      if are_allowed(rivals, own, whole_terms) {
+        total_paid(rivals, own, whole_terms) <= region.amounts.recovered
+      }
+    }
+  } by {
+    own = shocks.filter(shock => shock.region == region.name)
+    settlement.no_rivals_recover_more(region, own, whole_terms)
+  }
+
   proof events_are_few(whole.regions)
   if terms.is_fully_placed() { return settled }
 

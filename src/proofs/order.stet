@@ -98,20 +98,15 @@ proof fn outcome_is_unique(first: Region, second: Region, a: [Shock], b: [Shock]
   order_is_ignored(a, b, terms)
   events_add_up(first.events, a, terms)
   events_add_up(second.events, b, terms)
-  simple_recovery_is_unique(first.simple_recovery, second.simple_recovery, b, terms)
+  simple_dues_are_unique(first.simple_dues, second.simple_dues, b, terms)
 }
 
-proof fn simple_recovery_is_unique(first: Int, second: Int, shocks: [Shock], terms: Terms) {
-  require is_simple_recovery(first, shocks, terms), is_simple_recovery(second, shocks, terms)
+proof fn simple_dues_are_unique(first: [Due], second: [Due], shocks: [Shock], terms: Terms) {
+  require are_simple_dues(first, shocks, terms), are_simple_dues(second, shocks, terms)
   claim first == second
 
-  prove every a: List<Window> {
-    every b: List<Window> {
-      if are_simple(a, shocks, terms) and are_simple(b, shocks, terms) { a == b }
-    }
-  } by {
-    placement.simple_windows_are_unique(a, b, shocks, terms)
-  }
+  windows = first.map(due => due.window)
+  placement.simple_windows_are_unique(windows, second.map(due => due.window), shocks, terms)
 }
 
 proof fn outcomes_agree(first: [Region], second: [Region], a: [Shock], b: [Shock], terms: Terms) {

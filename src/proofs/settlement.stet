@@ -10,6 +10,18 @@ proof fn events_add_up(events: [Event], shocks: [Shock], terms: Terms) {
     == events.sum(event => event.amounts.loss)
 }
 
+// `are_chosen` speaks of what the windows pay, and this of what their region recovers.
+pub proof fn no_rivals_recover_more(region: Region, shocks: [Shock], terms: Terms) {
+  require is_settled(region, shocks, terms)
+  claim every rivals: List<Window> {
+    if are_allowed(rivals, shocks, terms) {
+      total_paid(rivals, shocks, terms) <= region.amounts.recovered
+    }
+  }
+
+  events_add_up(region.events, shocks, terms)
+}
+
 proof fn regions_add_up(regions: [Region]) {
   require every region in regions {
     region.amounts.recovered + region.amounts.retained == region.amounts.loss
