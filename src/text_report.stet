@@ -101,10 +101,11 @@ fn statistic_headings(terms: Terms) -> List<Text> {
   headings
 }
 
-fn statistic_row(take labels: List<Text>, statistic: Statistic, terms: Terms) -> List<Text> {
-  var row = labels + [statistic.loss, statistic.recovered, statistic.retained].map(money.format)
+fn add_statistic(edit row: List<Text>, statistic: Statistic, terms: Terms) {
+  row.push(money.format(statistic.loss))
+  row.push(money.format(statistic.recovered))
+  row.push(money.format(statistic.retained))
   if terms.has_annual_limit() { row.push(money.format(statistic.premium)) }
-  row
 }
 
 // The first column is aligned left, and all the others, which are numbers, right.
@@ -117,31 +118,38 @@ fn table_of_numbers(rows: [List<Text>]) -> Text {
 }
 
 fn years_table(years: [SettledYear], terms: Terms) -> Text {
-  var rows: List<List<Text>> = [["Year", "Shocks", "Events"] + statistic_headings(terms)]
+  headings = ["Year", "Shocks", "Events"] + statistic_headings(terms)
+  var rows: List<List<Text>> = [headings]
   for settled in years {
-    event_count = settled.account.regions.sum(region => region.events.size)
-    labels: List<Text> = [
-      "{settled.year}",
-      settled.shock_count.with_commas(),
-      event_count.with_commas(),
-    ]
+    var row = List<Text>()
+    row.reserve(headings.size)  // There may be millions of rows, and growing each one is slower.
+    row.push("{settled.year}")
+    row.push(settled.shock_count.with_commas())
+    row.push(settled.account.regions.sum(region => region.events.size).with_commas())
+
     totals = settled.account.totals
     Amounts { loss, recovered, retained } = totals.amounts
-    statistic = Statistic { loss, recovered, retained, premium: totals.premium }
-    rows.push(statistic_row(labels, statistic, terms))
+    add_statistic(edit row, Statistic { loss, recovered, retained, premium: totals.premium }, terms)
+    rows.push(row)
   }
 
   table_of_numbers(rows)
 }
 
+fn statistic_row(label: Text, statistic: Statistic, terms: Terms) -> List<Text> {
+  var row: List<Text> = [label]
+  add_statistic(edit row, statistic, terms)
+  row
+}
+
 fn statistics_table(simulated: Simulation, terms: Terms) -> Text {
   var rows: List<List<Text>> = [
     ["Over {simulated.year_count.with_noun("year")}"] + statistic_headings(terms),
-    statistic_row(["Mean"], simulated.mean, terms),
+    statistic_row("Mean", simulated.mean, terms),
   ]
 
   for period in simulated.return_periods {
-    rows.push(statistic_row(["1 in {period.one_in.with_commas()}"], period.statistic, terms))
+    rows.push(statistic_row("1 in {period.one_in.with_commas()}", period.statistic, terms))
   }
 
   table_of_numbers(rows)
