@@ -8,7 +8,7 @@ const sequence_report: [u8] = embed "../examples/sequence.txt"
 pub const layer = "--hours 72 --deductible 10000000 --ceiling 50000000"
 pub const small_layer = "--hours 72 --deductible 10.00 --ceiling 50.00"
 
-fn text_of(bytes: [u8]) -> Str { bytes.utf8() else panic("the examples are text") }
+pub fn text_of(bytes: [u8]) -> Str { bytes.utf8() else panic("the examples are text") }
 
 // Runs the scene on a machine that has the tool, and the example's shocks in the file "in".
 pub fn with_tool(scene: fn()) {

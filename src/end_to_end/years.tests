@@ -1,48 +1,15 @@
 // Worked reports of simulated years, and the option and the column that name them.
 import server/scenarios { CommandResult, run_command }
-import ../main { refusal, small_layer, with_tool }
+import ../main { refusal, small_layer, text_of, with_tool }
+
+const example: [u8] = embed "../../examples/years.csv"
+const example_report: [u8] = embed "../../examples/years.txt"
 
 test "simulated years are listed in rising order, and then their mean and tail" with scenarios {
   options = "{small_layer} --years 25 --reinstatements 1 --premium 3.33"
-  input = """
-    year,time,region,loss
-    12,2026-03-01T00:00:00Z,North,60.00
-    12,2026-03-01T01:00:00Z,North,60.00
-    3,2026-03-01T00:00:00Z,North,45.00
-    3,2026-03-05T00:00:00Z,South,70.00
-    3,2026-03-10T00:00:00Z,north,90.00
-    7,2026-02-28T00:00:00Z,North,0.01
-    20,2026-03-01T00:00:00Z,South,22.50
-    9,2026-03-20T00:00:00Z,South,200.00
-    15,2026-03-03T00:00:00Z,North,0.00
-    """
-  expected = """
-    Terms: windows of 72 hours, deductible 10.00, ceiling 50.00, 1 reinstatement, premium 3.33
-
-    Year  Shocks  Events    Loss  Recovered  Retained  Premium
-    3          3       3  205.00     100.00    105.00     3.33
-    7          1       0    0.01       0.00      0.01     0.00
-    9          1       1  200.00      50.00    150.00     3.33
-    12         2       1  120.00      50.00     70.00     3.33
-    15         1       0    0.00       0.00      0.00     0.00
-    20         1       1   22.50      12.50     10.00     0.83
-
-    Over 25 years    Loss  Recovered  Retained  Premium
-    Mean            21.90       8.50     13.40     0.43
-    1 in 10        200.00      50.00    105.00     3.33
-    1 in 25        205.00     100.00    150.00     3.33
-
-    Total loss                                547.51
-    Recovered                                 212.50
-    Retained                                  335.01
-    Recovered by starting at the first shock  212.50
-    Gained by placing the windows               0.00
-    Unpaid over the annual limit               35.00
-    Reinstatement premium                      10.82
-
-    """
   with_tool(() => {
-    expect run_command(options, input: input) == CommandResult { stdout: expected }
+    expect run_command(options, input: text_of(example))
+      == CommandResult { stdout: text_of(example_report) }
   })
 }
 
