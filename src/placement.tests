@@ -100,7 +100,7 @@ fn model_most(rows: Rows, terms: Terms) -> Int {
 }
 
 // Lists every (start, end) that could be the next window of a best placement, and chooses among
-// them by the rules for ties in NOTES.md.
+// them by the rules for ties in README.md.
 fn model_windows(rows: Rows, terms: Terms) -> List<Window> {
   most = model_most_by_hour(rows, terms)
   var windows = List<Window>(), from: Int = model_loss_hours(rows).min() else return []
