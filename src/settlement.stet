@@ -160,9 +160,13 @@ fn divide(windows: [Window], timeline: Timeline, terms: Terms) -> (List<Event>, 
   var events = List<Event>(), outside = List<Shock>(), gap_start: Size = 0
   for at, window in windows {
     invariant gap_start == if at == 0 { 0 } else { timeline.count_before(windows[at - 1].end) }
+
+    // Each window so far has its event.
     invariant events.map(event => event.window) == windows[..at]
     invariant every event in events { is_right_event(event, timeline.shocks, terms) }
     invariant every shock in outside { is_uncovered(shock, windows) }
+
+    // Each shock before the gap is listed once, and so its loss is counted once.
     invariant is_permutation(listed_shocks(events, outside), timeline.shocks[..gap_start])
     invariant events.sum(event => event.amounts.loss) + total_loss(outside)
       == total_loss(timeline.shocks[..gap_start])

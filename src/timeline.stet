@@ -77,7 +77,6 @@ pub fn Timeline.shocks_in(self, window: Window) -> [Shock] {
 
   first = @count_before(window.start)
   stop = @count_before(window.end)
-  proof loss_of_prefix(@shocks, window.start, first)
   @shocks[first..stop]
 }
 
@@ -96,12 +95,6 @@ pub fn Timeline.time_of_excess(self, start: Moment, limit: Cents) -> ShockTime? 
   shock = try @shocks.get(within_limit)
   proof loss_around_shock(@shocks, within_limit)
   shock.time
-}
-
-proof fn loss_of_prefix(shocks: [Shock], moment: Moment, count: Int) {
-  require 0 <= count <= shocks.size
-  require every i in 0..shocks.size { (i < count) == (shocks[i].time < moment) }
-  claim loss_before(shocks, moment) == total_loss(shocks[..count])
 }
 
 pub proof fn loss_splits(shocks: [Shock], start: Moment, end: Moment) {

@@ -77,9 +77,6 @@ proof fn turns_keep_order(
     earlier = turns[..turns.size - 1]
     turns_keep_order(a, a_until, b, b_from, limit, earlier, keys)
     paid_until_used_up(a, limit, earlier)
-    if last.region == a and last.due.window.start.micros() < a_until {
-      prove every turn in turns { turn.region != b or turn.due.window.start.micros() < b_from }
-    }
   }
 }
 
